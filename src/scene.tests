@@ -1,0 +1,33 @@
+const landfall: Str = embed "../examples/landfall.json"
+
+// What's said about the example, once a part of it is replaced.
+fn complaint(part: Str, replacement: Str) -> Text {
+  _ = parse(landfall.replace(part, replacement)) catch e { return "{e.path}: {e.reason}" }
+  "accepted"
+}
+
+test "what a scene leaves out takes its default" {
+  scene = parse(landfall)
+  expect scene.radar == Radar { range_km: 300.0 }
+  expect scene.storm.winds == Winds { max_mps: 58.0, inflow_deg: 20.0, decay: 0.5 }
+  expect scene.storm.bands.size == 3 and scene.hills.size == 3
+}
+
+test "a number out of range is refused" {
+  expect complaint(`"range_km": 300`, `"range_km": 0`) == "radar.range_km: must be 10 to 1000"
+  expect complaint(`"height_m": 900`, `"height_m": -1`) == "hills[1].height_m: must be 0 to 9000"
+  expect complaint(`"to_km": 230`, `"to_km": 40`)
+    == "storm.bands[0]: from_km must not be more than to_km"
+}
+
+test "a misspelled name is refused" {
+  expect complaint("wind_limit_mps", "wind_limit").starts_with("radar.wind_limit: ")
+}
+
+test "a track has to be one that a storm could follow" {
+  expect complaint(`"hour": 4`, `"hour": 0`)
+    == "storm.track: each point's hour must be later than the one before"
+  expect complaint(`"hour": 4`, `"hour": 0.1`)
+    == "storm.track: the storm can't move faster than 200 km an hour"
+  expect Track.of([]) is none
+}

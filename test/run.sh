@@ -1,0 +1,24 @@
+#!/bin/sh
+# Tests the exit codes of the built program, $PROGRAM. It runs in an empty folder.
+set -eu
+examples=$(dirname "$0")/../examples
+
+# Runs a command, saves its messages in the file err, and checks its exit code.
+expect_exit() {
+  expected_code=$1
+  shift
+  code=0
+  "$@" > /dev/null 2> err || code=$?
+  if [ "$code" != "$expected_code" ]; then
+    echo "$*: expected exit code $expected_code, but got $code: $(cat err)"
+    exit 1
+  fi
+}
+
+expect_exit 0 "$PROGRAM" "$examples/landfall.json"
+expect_exit 0 "$PROGRAM" --help
+expect_exit 2 "$PROGRAM" missing.json
+
+echo '{}' > empty.json
+expect_exit 1 "$PROGRAM" empty.json
+grep -q storm err
