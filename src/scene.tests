@@ -1,13 +1,13 @@
-const landfall: Str = embed "../examples/landfall.json"
+import ./samples { landfall_source }
 
 // What's said about the example, once a part of it is replaced.
 fn complaint(part: Str, replacement: Str) -> Text {
-  _ = parse(landfall.replace(part, replacement)) catch e { return "{e.path}: {e.reason}" }
+  _ = parse(landfall_source.replace(part, replacement)) catch e { return "{e.path}: {e.reason}" }
   "accepted"
 }
 
 test "what a scene leaves out takes its default" {
-  scene = parse(landfall)
+  scene = parse(landfall_source)
   expect scene.radar == Radar { range_km: 300.0 }
   expect scene.storm.winds == Winds { max_mps: 58.0, inflow_deg: 20.0, decay: 0.5 }
   expect scene.storm.bands.size == 3 and scene.hills.size == 3
