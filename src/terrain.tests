@@ -1,0 +1,62 @@
+const east = vector(1.0, 0.0)
+const at_sea = Antenna { place: vector(0.0, 0.0), height_km: 0.0 }
+
+fn hill_at(east_km: scene.Coordinate, radius_km: scene.Length) -> Hill {
+  Hill { east_km, north_km: 0.0, height_m: 1000.0, radius_km }
+}
+
+// Radar handbooks give 1.46 km and 5.1 km for a beam at half a degree.
+test "a beam rises as the textbook says" {
+  slope = F64.to_radians(0.5).tan()
+  expect at_sea.line_height(slope, 100.0).is_near(1.46, 0.01)
+  expect at_sea.line_height(slope, 230.0).is_near(5.12, 0.01)
+  expect at_sea.line_height(-slope, 10.0) == 0.0
+}
+
+test "the ground is the highest hill there, and a tower stands on it" {
+  hills = [hill_at(0.0, 10.0), hill_at(1.0, 10.0)]
+  expect ground_km(hills, vector(0.0, 0.0)) == 1.0
+  expect ground_km(hills, vector(11.0, 0.0)) == 0.0
+  expect Antenna.of(Radar { tower_m: 50.0 }, hills).height_km == 1.05
+}
+
+test "a hill hides what's behind it, and nothing in front of it or in other directions" {
+  hills = [hill_at(20.0, 2.0)]
+  slopes = at_sea.skyline(hills, east, 1.0, 100)
+  expect slopes[17] < -1.0
+  expect slopes[20].is_near(0.049, 0.001) and slopes[99] == slopes[20]
+  expect at_sea.skyline(hills, each(-east, vector(0.0, 1.0)), 1.0, 100).all(slope => slope < -1.0)
+}
+
+test "a hill that's much shorter than a step is still found" {
+  expect at_sea.skyline([hill_at(21.3, 0.1)], east, 2.5, 10)[9].is_near(0.0457, 0.001)
+}
+
+type Near = Int where -40 <= it <= 40
+type Small = Int where 1 <= it <= 30
+
+// The model walks out in steps of 10 m, and looks whether the line is under the ground.
+test "the skyline agrees with a walk along the line" (shapes: [(Near, Near, Small, Small); 3]) {
+  hills = shapes.map(((x, y, height, radius)) => {
+    Hill {
+      east_km: F64(x),
+      north_km: F64(y) / 4.0,
+      height_m: F64(height) * 50.0,
+      radius_km: F64(radius),
+    }
+  })
+
+  antenna = Antenna.of(Radar {}, hills)
+  needed = antenna.skyline(hills, east, 0.5, 100)[99]
+  expect not hits_ground(antenna, hills, max(needed, 0.0) + 0.001)
+  if needed > 0.001 { expect hits_ground(antenna, hills, needed - 0.001) }
+}
+
+fn hits_ground(antenna: Antenna, hills: [Hill], slope: F64) -> Bool {
+  for step in 1..5000 {
+    distance = F64(step) / 100.0
+    if antenna.line_height(slope, distance) < ground_km(hills, east * distance) { return true }
+  }
+
+  false
+}
