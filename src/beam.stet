@@ -1,0 +1,184 @@
+// Sweeps the beam through the weather. The beam is a bundle of thin lines that rise and spread.
+// Each gate, which is one stretch of one ray, blends what the lines meet there.
+import math { tau }
+import parallel
+import ./plane { Vector, heading }
+import ./scene { Hill, Radar, Wavelength }
+import ./terrain { Antenna }
+import ./weather { Column, Weather, dry_dbz, melting_km }
+
+pub const ray_count = 720
+pub const gate_count = 400
+
+// Tenths of a dBZ or of a m/s. What's shown and marked is decided on these, with no more rounding.
+pub type Tenths = Int where -10_000 <= it <= 10_000
+
+pub fn tenths(value: F64) -> Tenths {
+  (value * 10.0).round().to_int(-10_000, 10_000) else panic("a scene's ranges keep it under 1,000")
+}
+
+pub type Percent = Int where 0 <= it <= 100
+
+// The echo as each of the beam's faults is added in turn, so that an error can be traced to one.
+pub data Echo {
+  widened: Tenths,   // the rain at the ground, blended across the beam's width
+  risen: Tenths,     // the same, at the beam's height
+  shaded: Tenths,    // without the part that hills hide
+  received: Tenths,  // after the losses in the rain, out and back
+}
+
+// Speeds are along the beam, and are positive away from the radar.
+pub data Gate {
+  hidden: Percent,  // of the beam's power. It's rounded up, so 0 means that none is.
+  echo: Echo,
+  widened_speed: Tenths,  // the wind at the ground, blended across the beam's width
+  true_speed: Tenths,     // the wind at the beam's height, which a radar with no limit would read
+}
+
+// Where each line is, in beam widths from the middle, and its share of the power. The shares follow
+// a Gaussian beam's two-way pattern, out to its half-power edge.
+const across: [(F64, Int); 5] = [(-0.5, 25), (-0.25, 71), (0.0, 100), (0.25, 71), (0.5, 25)]
+
+const upward: [(F64, Int); 9] = [
+  (-0.5, 25),
+  (-0.375, 46),
+  (-0.25, 71),
+  (-0.125, 92),
+  (0.0, 100),
+  (0.125, 92),
+  (0.25, 71),
+  (0.375, 46),
+  (0.5, 25),
+]
+
+const total_share = across.sum(line => line.1) * upward.sum(line => line.1)
+
+pub data Site { radar: Radar, hills: List<Hill>, antenna: Antenna }
+
+pub fn Site.new(radar: Radar, hills: [Hill]) -> Site {
+  Site { radar, hills, antenna: Antenna.of(radar, hills) }
+}
+
+// The slope of the line that's this many beam widths above the middle.
+fn Site.slope(self, widths: F64) -> F64 {
+  (@radar.elevation_deg + widths * @radar.beam_width_deg).to_radians().tan()
+}
+
+// One full turn, clockwise from north.
+pub fn Site.sweep(self, weather: Weather) -> List<List<Gate>> {
+  parallel.filled_by(ray_count, ray => @ray(weather, (F64(ray) + 0.5) * tau / F64(ray_count)))
+}
+
+// The lines that share a heading, one above another.
+data Fan { toward: Vector, share: Int, skyline: List<F64> }
+
+pub fn Site.ray(self, weather: Weather, bearing: F64) -> List<Gate> {
+  gate_km = @radar.range_km / F64(gate_count)
+  level_part = @radar.elevation_deg.to_radians().cos()
+  slopes = upward.map(((widths, share)) => (@slope(widths), share))
+  fans = across.map(((widths, share)) => {
+    toward = heading(bearing + (widths * @radar.beam_width_deg).to_radians())
+    Fan { toward, share, skyline: @antenna.skyline(@hills, toward, gate_km, gate_count) }
+  })
+
+  var gates = List<Gate>(), loss_db = 0.0
+  for gate in 0..gate_count {
+    distance = (F64(gate) + 0.5) * gate_km
+    var blend = Blend {}
+    for fan in fans {
+      column = weather.column(@antenna.place + fan.toward * distance)
+      blend.add_ground(column, fan)
+      for (slope, share) in slopes {
+        line = Line {
+          toward: fan.toward * level_part,
+          height_km: @antenna.line_height(slope, distance),
+          share: fan.share * share,
+          is_hidden: slope <= fan.skyline[gate],
+        }
+
+        blend.add_line(column, line, @radar.wavelength)
+      }
+    }
+
+    // The echo from the gate's middle has crossed half of the gate, twice.
+    crossing_db = blend.loss_per_km() * gate_km / level_part
+    gates.push(blend.gate(loss_db + crossing_db))
+    loss_db += 2.0 * crossing_db
+  }
+
+  gates
+}
+
+data Line { toward: Vector, height_km: F64, share: Int, is_hidden: Bool }
+
+// Sums over one gate's lines. A speed counts by the power of its echo, as it does in a real radar.
+data Blend {
+  ground_power: F64 = 0.0,
+  ground_speed: F64 = 0.0,
+  whole_power: F64 = 0.0,
+  clear_share: Int = 0,
+  clear_power: F64 = 0.0,
+  clear_speed: F64 = 0.0,
+  clear_loss: F64 = 0.0,
+}
+
+fn Blend.add_ground(edit self, column: Column, fan: Fan) {
+  power = to_power(column.ground_dbz) * F64(fan.share * upward.sum(line => line.1))
+  @ground_power += power
+  @ground_speed += power * column.wind(0.0).dot(fan.toward)
+}
+
+fn Blend.add_line(edit self, column: Column, line: Line, wavelength: Wavelength) {
+  dbz = column.dbz(line.height_km)
+  power = to_power(dbz) * F64(line.share)
+  @whole_power += power
+  if line.is_hidden { return }
+
+  @clear_share += line.share
+  @clear_power += power
+  @clear_speed += power * column.wind(line.height_km).dot(line.toward)
+
+  // Ice hardly weakens a beam.
+  if line.height_km < melting_km { @clear_loss += rain_loss(wavelength, dbz) * F64(line.share) }
+}
+
+fn Blend.loss_per_km(self) -> F64 {
+  if @clear_share == 0 { 0.0 } else { @clear_loss / F64(@clear_share) }
+}
+
+fn Blend.gate(self, loss_db: F64) -> Gate {
+  shaded = to_dbz(@clear_power)
+  Gate {
+    hidden: (100 * (total_share - @clear_share)).ceil_div(total_share),
+    echo: Echo {
+      widened: tenths(to_dbz(@ground_power)),
+      risen: tenths(to_dbz(@whole_power)),
+      shaded: tenths(shaded),
+      received: tenths(max(shaded - loss_db, dry_dbz)),
+    },
+    widened_speed: tenths(@ground_speed / @ground_power),
+
+    // A gate that's wholly hidden has no speed, and none is ever shown for it.
+    true_speed: if @clear_share == 0 { 0 } else { tenths(@clear_speed / @clear_power) },
+  }
+}
+
+const nepers_per_db = F64.ln(10.0) / 10.0
+
+fn to_power(dbz: F64) -> F64 { (dbz * nepers_per_db).exp() }
+
+fn to_dbz(summed_power: F64) -> F64 {
+  max(10.0 * (summed_power / F64(total_share)).log10(), dry_dbz)
+}
+
+// The one-way loss in dB per km, as a power of the rain rate (Doviak and Zrnic, section 3.3). The
+// rate in mm an hour comes from the tropical rule, Z = 250 R^1.2.
+fn rain_loss(wavelength: Wavelength, dbz: F64) -> F64 {
+  (factor, exponent) = match wavelength {
+    :s => (0.000343, 0.97)
+    :c => (0.0018, 1.05)
+    :x => (0.01, 1.21)
+  }
+
+  factor * to_power((dbz - 10.0 * F64.log10(250.0)) * exponent / 1.2)
+}

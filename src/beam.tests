@@ -1,0 +1,82 @@
+import ./samples { landfall, ring_storm }
+import ./scene { Storm }
+
+// The ray due east. With a range of 200 km, each gate is half a km long.
+fn east_ray(storm: Storm, radar: Radar, hills: [Hill] = []) -> List<Gate> {
+  weather = Weather.at_hour(storm, 0.0) else panic("starts at hour 0")
+  Site(radar, hills).ray(weather, tau / 4.0)
+}
+
+const usual = Radar { range_km: 200.0 }
+
+test "near the radar, a clear beam reads the truth" {
+  // The wall is overhead, and its wind blows straight out along the ray.
+  storm = ring_storm(5.0, 30.0)
+  gate = east_ray(storm, Radar { ..usual, wavelength: :s })[10]
+  weather = Weather.at_hour(storm, 0.0) else panic("starts at hour 0")
+  expect gate.hidden == 0
+  expect (gate.echo.received - tenths(weather.column(plane.vector(5.25, 0.0)).ground_dbz)).abs() < 5
+  expect gate.true_speed == 600
+  expect east_ray(ring_storm(5.0, -30.0), usual)[10].true_speed == -600
+}
+
+test "a rising beam passes over far rain, and meets weaker wind" {
+  gate = east_ray(ring_storm(150.0, 30.0), Radar { ..usual, elevation_deg: 4.0 })[300]
+  expect gate.echo.widened > 430 and gate.echo.risen < gate.echo.widened - 200
+  expect gate.widened_speed > 580 and gate.true_speed < 300
+}
+
+test "a wide beam fills in the eye" {
+  // The ray passes 3 km inside the edge of the eye.
+  storm = ring_storm(150.0, 17.0)
+  expect east_ray(storm, Radar { ..usual, beam_width_deg: 0.5 })[300].echo.widened == -300
+  expect east_ray(storm, Radar { ..usual, beam_width_deg: 6.0 })[300].echo.widened > 300
+}
+
+test "rain weakens the beam by what the textbook says" {
+  // 48 dBZ is 100 mm an hour.
+  expect rain_loss(:s, 48.0).is_near(0.030, 0.001)
+  expect rain_loss(:c, 48.0).is_near(0.23, 0.01)
+  expect rain_loss(:x, 48.0).is_near(2.6, 0.1)
+}
+
+test "the loss is twice the sum of the losses on the way out" {
+  wavelength = each(Wavelength.s, Wavelength.c)
+  gates = east_ray(ring_storm(50.0, 0.0), Radar { ..usual, wavelength, beam_width_deg: 0.1 })
+  var one_way = 0.0
+  for gate in gates[..150] {
+    one_way += 0.5 * rain_loss(wavelength, F64(gate.echo.risen) / 10.0)
+  }
+
+  lost = F64(gates[150].echo.shaded - gates[150].echo.received) / 10.0
+  expect lost > 0.5 and lost.is_near(2.0 * one_way, 0.25)
+}
+
+test "a short wave never gets through to the far wall" {
+  gates = east_ray(ring_storm(50.0, 0.0), Radar { ..usual, wavelength: :x })
+  expect gates[160].echo.shaded > 430 and gates[160].echo.received < 0
+}
+
+test "a high hill hides the whole beam, and a low one a part" {
+  high = Hill { east_km: 20.0, north_km: 0.0, height_m: 1000.0, radius_km: 3.0 }
+  gates = east_ray(ring_storm(80.0, 0.0), usual, [high])
+  expect gates[..34].all(gate => gate.hidden == 0)
+  expect gates[40..].all(gate => gate.hidden == 100 and gate.echo.received == -300)
+
+  // This one stands 0.3 degrees high, so it hides the lowest three of the nine lines.
+  wall = east_ray(ring_storm(80.0, 0.0), usual, [Hill { ..high, height_m: 160.0 }])[100]
+  expect wall.hidden == 25
+  expect 12 <= wall.echo.risen - wall.echo.shaded <= 13
+}
+
+test "any radar among any hills makes a whole ray, and only loses echo along the way" (
+  any_radar: Radar,
+  hills: [Hill; 2],
+  eye: scene.Eye,
+  winds: scene.Winds,
+) {
+  gates = east_ray(Storm { ..landfall().storm, eye, winds }, any_radar, hills)
+  expect gates.size == gate_count
+  expect gates.all(gate => gate.echo.received <= gate.echo.shaded <= gate.echo.risen)
+  expect gates.map(gate => gate.hidden).is_sorted()
+}
