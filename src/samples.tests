@@ -1,4 +1,7 @@
-// Scenes that several modules' tests share.
+// Scenes and gates that several modules' tests share.
+import ./beam { Echo, Gate, Site, Tenths }
+import ./scan { Scan }
+import ./weather { Weather }
 import ./scene { Eye, Scene, Storm, TrackPoint, Winds }
 
 pub const landfall_source: Str = embed "../examples/landfall.json"
@@ -13,5 +16,20 @@ pub fn ring_storm(east_km: scene.Coordinate, north_km: scene.Coordinate) -> Stor
     eye: Eye { radius_km: 20.0, wall_width_km: 20.0, wall_dbz: 50.0 },
     winds: Winds { max_mps: 60.0, inflow_deg: 0.0 },
     track: [TrackPoint { hour: 0.0, east_km, north_km }],
+  }
+}
+
+pub fn scan_of(subject: Scene) -> Scan {
+  weather = Weather.at_hour(subject.storm, 0.0) else panic("starts at hour 0")
+  Scan(Site(subject.radar, subject.hills), weather)
+}
+
+// A gate that none of the beam's faults has touched.
+pub fn steady_gate(dbz: Tenths, speed: Tenths) -> Gate {
+  Gate {
+    hidden: 0,
+    echo: Echo { widened: dbz, risen: dbz, shaded: dbz, received: dbz },
+    widened_speed: speed,
+    true_speed: speed,
   }
 }
