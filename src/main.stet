@@ -1,23 +1,66 @@
-// storm-radar SCENE
+// storm-radar SCENE --out FOLDER [--hour H]
 //
-// Reads a scene file, and says what's wrong with it, if anything.
+// Scans the scene's storm, and saves the pictures in the folder.
 import cli
+import file_changes
 import io
-import ./scene
+import ./beam { Site }
+import ./panel
+import ./ppm
+import ./scan { Scan }
+import ./scene { Hour }
+import ./weather { Weather }
 
-// Scans an invented hurricane with a simulated radar.
+// Scans an invented hurricane with a simulated radar, and saves the rain and wind displays.
 data Options {
   scene_file: cli.File,  // a JSON file that describes the storm, the radar and the hills
+  out: cli.File,         // the folder for the pictures, which is made if it's missing
+  hour: Hour?,           // the hour of the track to scan at (default: its first)
 }
 
-Options is cli.Cli { scene_file as "SCENE" }
+Options is cli.Cli {
+  scene_file as "SCENE", out as "-o --out FOLDER", hour as "--hour H"
+}
+
+data Output { name: Text, bytes: List<u8> }
+
+fn outputs_of(scan: Scan) -> List<Output> {
+  [
+    Output { name: "rain.ppm", bytes: ppm.encode(panel.draw(:rain, scan)) },
+    Output { name: "wind.ppm", bytes: ppm.encode(panel.draw(:wind, scan)) },
+  ]
+}
+
+// Every file is written before any takes its name, so a full disk doesn't leave a mixed set.
+fn save(path: Path, outputs: [Output]) {
+  folder = io.Folder.open_or_create(path)
+  file_changes.save_many(batch => {
+    for output in outputs {
+      batch.stage(
+        folder,
+        output.name,
+        file_changes.SaveOptions { mode: 0o666 },
+        add => add(output.bytes),
+      )
+    }
+  })
+}
 
 fn main() -> u8 {
   options = cli.read<Options>("storm-radar") catch e { return cli.report(e) }
   source = io.read(options.scene_file.path()) catch e { return io.report(2, "storm-radar: {e}") }
-  _ = scene.parse(source) catch e {
+  subject = scene.parse(source) catch e {
     return io.report(1, "storm-radar: {options.scene_file}: {e}")
   }
+
+  track = subject.storm.track
+  weather = Weather.at_hour(subject.storm, options.hour else track[0].hour) else {
+    last = track[track.size - 1].hour
+    return io.report(2, "storm-radar: --hour must be on the track, from {track[0].hour} to {last}")
+  }
+
+  outputs = outputs_of(Scan(Site(subject.radar, subject.hills), weather))
+  save(options.out.path(), outputs) catch e { return io.report(3, "storm-radar: {e}") }
 
   0
 }

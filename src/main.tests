@@ -1,18 +1,38 @@
 // These tests run the real main on a simulated machine.
-import server/scenarios { CommandResult, run_command }
+import server/scenarios { CommandResult, read_file_bytes, run_command }
 import ./samples { landfall_source }
 
 fn with_scene(source: Str, commands: fn()) {
   scenarios.run(main, autostart: false, files: [("scene.json", source)], commands)
 }
 
-test "the example is accepted" with scenarios {
-  with_scene(landfall_source, () => { expect run_command("scene.json") == CommandResult {} })
+test "the pictures are saved in a new folder" with scenarios {
+  with_scene(landfall_source, () => {
+    expect run_command("scene.json --out a/b") == CommandResult {}
+    for name in ["rain", "wind"] {
+      expect read_file_bytes("a/b/{name}.ppm") is some(bytes) and bytes.starts_with("P6\n")
+    }
+  })
+}
+
+test "an hour that's off the track is refused" with scenarios {
+  with_scene(landfall_source, () => {
+    expect run_command("scene.json --out a --hour 10.5") == CommandResult {
+      exit_code: 2,
+      stderr: "storm-radar: --hour must be on the track, from 0 to 10\n",
+    }
+  })
+}
+
+test "a folder that can't be made is reported" with scenarios {
+  with_scene(landfall_source, () => {
+    expect run_command("scene.json --out scene.json/a").exit_code == 3
+  })
 }
 
 test "a mistake in the scene is named" with scenarios {
   with_scene(landfall_source.replace(`"max_mps": 58`, `"max_mps": 580`), () => {
-    expect run_command("scene.json") == CommandResult {
+    expect run_command("scene.json --out a") == CommandResult {
       exit_code: 1,
       stderr: "storm-radar: scene.json: \"storm.winds.max_mps\": must be 0 to 150\n",
     }
@@ -21,7 +41,7 @@ test "a mistake in the scene is named" with scenarios {
 
 test "a missing scene is reported" with scenarios {
   with_scene(landfall_source, () => {
-    expect run_command("x")
+    expect run_command("x --out a")
       == CommandResult { exit_code: 2, stderr: "storm-radar: \"x\": no such file or folder\n" }
   })
 }

@@ -15,10 +15,10 @@ expect_exit() {
   fi
 }
 
-expect_exit 0 "$PROGRAM" "$examples/landfall.json"
+expect_exit 0 "$PROGRAM" "$examples/landfall.json" --out pictures
 expect_exit 0 "$PROGRAM" --help
-expect_exit 2 "$PROGRAM" missing.json
+expect_exit 2 "$PROGRAM" missing.json --out pictures
 
 echo '{}' > empty.json
-expect_exit 1 "$PROGRAM" empty.json
+expect_exit 1 "$PROGRAM" empty.json --out pictures
 grep -q storm err

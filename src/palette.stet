@@ -1,0 +1,39 @@
+// Every color that a picture can have. Pictures hold swatches and not colors, so nothing can blend.
+
+pub type RainLevel = Int where 0 <= it < 12
+pub type WindLevel = Int where 0 <= it < 6
+
+pub type Swatch =
+  | guide
+  | missing
+  | no_echo
+  | rain(RainLevel)
+  | calm
+  | toward(WindLevel)
+  | away(WindLevel)
+
+const rain_colors: [u32; 12] = [
+  0x34507e, 0x3f7fbf, 0x4fb8d8, 0x4cc978, 0x1f9e3c, 0xa6d435, 0xf7e532, 0xf7a524, 0xec5a1c,
+  0xbf1424, 0xe24bd0, 0x8e3fd6,
+]
+
+const toward_colors: [u32; 6] = [0xc2e8b8, 0x8fd6a0, 0x55bf98, 0x22a39c, 0x1482b0, 0x1a5cc0]
+const away_colors: [u32; 6] = [0xfcd59a, 0xfbb269, 0xf68c45, 0xe9602f, 0xd0342a, 0xa01430]
+
+// As 0xrrggbb.
+pub fn Swatch.color(self) -> u32 {
+  match self {
+    :guide => 0xdde4f0
+    :missing => 0x85858c
+    :no_echo => 0x0d1326
+    :rain(level) => rain_colors[level]
+    :calm => 0xfaf6dc
+    :toward(level) => toward_colors[level]
+    :away(level) => away_colors[level]
+  }
+}
+
+pub proof fn a_color_has_one_meaning(a: Swatch, b: Swatch) {
+  claim a.color() <= 0xffffff
+  claim if a.color() == b.color() { a == b }
+}

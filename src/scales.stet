@@ -1,0 +1,29 @@
+// Which swatch stands for which amount of rain or wind.
+import ./beam { Tenths }
+import ./palette { Swatch }
+import ./reading { Limit, weakest_echo }
+
+// Each rain color covers 5 dBZ, and the last has no top.
+const rain_step = 50
+
+pub fn rain_swatch(dbz: Tenths) -> Swatch {
+  if dbz < weakest_echo { :no_echo } else { :rain(min((dbz - weakest_echo) / rain_step, 11)) }
+}
+
+// Up to 2 m/s either way is shown as calm.
+pub const calm_speed = 20
+
+pub data WindScale { limit: Limit }
+
+// The speed above which a level begins. Six levels reach the limit, and they meet at half m/s.
+fn WindScale.edge(self, level: Int) -> Int {
+  if level == 6 { @limit } else { calm_speed + ((@limit - calm_speed) * level + 15) / 30 * 5 }
+}
+
+pub fn WindScale.swatch(self, speed: Tenths) -> Swatch {
+  if speed.abs() <= calm_speed { return :calm }
+
+  var level: palette.WindLevel = 0
+  while level < 5 and speed.abs() > @edge(level + 1) { level += 1 }
+  if speed < 0 { :toward(level) } else { :away(level) }
+}

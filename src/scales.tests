@@ -1,0 +1,15 @@
+test "a rain color covers 5 dBZ from its lower edge" {
+  amounts: List<Tenths> = [-300, 99, 100, 149, 150, 650, 900]
+  expect amounts.map(dbz => rain_swatch(dbz))
+    == [:no_echo, :no_echo, :rain(0), :rain(0), :rain(1), :rain(11), :rain(11)]
+}
+
+test "a wind color includes its faster edge" {
+  speeds: List<Tenths> = [0, -20, 21, 60, 61, -61, 220, 260]
+  expect speeds.map(speed => WindScale { limit: 260 }.swatch(speed))
+    == [:calm, :calm, :away(0), :away(0), :away(1), :toward(1), :away(4), :away(5)]
+}
+
+test "no wind color is empty, whatever the limit" (scale: WindScale) {
+  for level in 0..6 { expect scale.edge(level) < scale.edge(level + 1) }
+}
