@@ -4,6 +4,8 @@ pub type RainLevel = Int where 0 <= it < 12
 pub type WindLevel = Int where 0 <= it < 6
 
 pub type Swatch =
+  | paper
+  | ink
   | guide
   | missing
   | no_echo
@@ -23,6 +25,8 @@ const away_colors: [u32; 6] = [0xfcd59a, 0xfbb269, 0xf68c45, 0xe9602f, 0xd0342a,
 // As 0xrrggbb.
 pub fn Swatch.color(self) -> u32 {
   match self {
+    :paper => 0xffffff
+    :ink => 0x22262e
     :guide => 0xdde4f0
     :missing => 0x85858c
     :no_echo => 0x0d1326

@@ -1,4 +1,5 @@
 // A grid of swatches, which carries the legend that they all come from.
+import ./font
 import ./palette { Swatch }
 
 pub type Side = Int where 1 <= it <= 10_000
@@ -23,4 +24,33 @@ pub fn Picture.new(
   proved require every pixel in pixels { legend.has(pixel) }
 
   Picture { width, height, legend, pixels }
+}
+
+pub data Rectangle { left: Int, top: Int, width: Int, height: Int }
+
+pub fn Picture.fill(edit self, area: Rectangle, swatch: Swatch) {
+  proved require @legend.has(swatch)
+  require 0 <= area.left and area.left + area.width <= @width
+  require 0 <= area.top and area.top + area.height <= @height
+
+  for y in area.top..area.top + area.height {
+    for x in area.left..area.left + area.width { @pixels[y * @width + x] = swatch }
+  }
+}
+
+// Each of the font's dots is `dot` pixels wide.
+pub fn Picture.write(edit self, text: Str, left: Int, top: Int, dot: Int = 2) {
+  proved require @legend.has(:ink)
+
+  for (x, y) in font.dots_of(text) {
+    @fill(Rectangle { left: left + x * dot, top: top + y * dot, width: dot, height: dot }, :ink)
+  }
+}
+
+pub fn text_width(text: Str, dot: Int = 2) -> Int { (text.size * font.advance - 1) * dot }
+
+test "text is drawn in ink, and nothing else changes" {
+  var picture = Picture(6, 9, [:paper, :ink], List.filled(54, Swatch.paper))
+  picture.write("-", 1, 0, dot: 1)
+  expect List.filled_by(54, at => at).filter(at => picture.pixels[at] == :ink) == [20, 21, 22]
 }

@@ -1,6 +1,6 @@
 // Which swatch stands for which amount of rain or wind.
 import ./beam { Tenths }
-import ./palette { Swatch }
+import ./palette { RainLevel, Swatch, WindLevel }
 import ./reading { Limit, weakest_echo }
 
 // Each rain color covers 5 dBZ, and the last has no top.
@@ -8,6 +8,15 @@ const rain_step = 50
 
 pub fn rain_swatch(dbz: Tenths) -> Swatch {
   if dbz < weakest_echo { :no_echo } else { :rain(min((dbz - weakest_echo) / rain_step, 11)) }
+}
+
+pub fn rain_label(level: RainLevel) -> Text {
+  low = weakest_echo + level * rain_step
+  if level == 11 { "{shown(low)} and up" } else { "{shown(low)}-{shown(low + rain_step)}" }
+}
+
+fn shown(tenths: Int) -> Text {
+  if tenths % 10 == 0 { "{tenths / 10}" } else { "{tenths / 10}.{tenths % 10}" }
 }
 
 // Up to 2 m/s either way is shown as calm.
@@ -23,7 +32,11 @@ fn WindScale.edge(self, level: Int) -> Int {
 pub fn WindScale.swatch(self, speed: Tenths) -> Swatch {
   if speed.abs() <= calm_speed { return :calm }
 
-  var level: palette.WindLevel = 0
+  var level: WindLevel = 0
   while level < 5 and speed.abs() > @edge(level + 1) { level += 1 }
   if speed < 0 { :toward(level) } else { :away(level) }
+}
+
+pub fn WindScale.label(self, level: WindLevel) -> Text {
+  "{shown(@edge(level))}-{shown(@edge(level + 1))}"
 }

@@ -13,3 +13,27 @@ test "a wind color includes its faster edge" {
 test "no wind color is empty, whatever the limit" (scale: WindScale) {
   for level in 0..6 { expect scale.edge(level) < scale.edge(level + 1) }
 }
+
+// The two numbers of a label such as "6-10.5", in tenths.
+fn span_of(label: Str) -> (Int, Int) {
+  ends = label.split('-').map(end => Int(beam.tenths(end.to_float() else panic("a number"))))
+  (ends[0], ends[1])
+}
+
+test "rain is within what its color's label says" {
+  for dbz in 100..650 {
+    :rain(level) = rain_swatch(dbz) else panic("it's rain")
+    (low, high) = span_of(rain_label(level))
+    expect low <= dbz < high
+  }
+
+  expect rain_label(11) == "65 and up"
+}
+
+test "a wind is within what its color's label says" (scale: WindScale) {
+  for speed in 21..=scale.limit {
+    :away(level) = scale.swatch(speed) else panic("it's away")
+    (low, high) = span_of(scale.label(level))
+    expect low < speed <= high and scale.swatch(-speed) == :toward(level)
+  }
+}

@@ -1,10 +1,13 @@
 // The maps that can be drawn of a scan: each one's legend, and the swatch that it gives a spot.
 import ./palette { RainLevel, Swatch, WindLevel }
 import ./reading { is_blocked, read_gate }
-import ./scales { WindScale, rain_swatch }
+import ./scales { WindScale, rain_label, rain_swatch }
 import ./scan { Spot }
 
-pub type View = rain | wind
+pub table View | title: Str {
+  rain         | "Rain display, in dBZ"
+  wind         | "Wind display, in m/s along the beam"
+}
 
 fn rain_levels() -> List<Swatch> {
   claim every level: RainLevel { result.has(:rain(level)) }
@@ -29,12 +32,14 @@ fn wind_levels() -> List<Swatch> {
 
 // From top to bottom.
 pub fn View.legend(self) -> List<Swatch> {
+  claim result.has(:guide) and result.has(:ink) and result.has(:paper)
+
   own = match self {
     :rain => rain_levels()
     :wind => wind_levels()
   }
 
-  own + [:no_echo, :missing, :guide]
+  own + [:no_echo, :missing, :guide, :ink, :paper]
 }
 
 pub fn View.swatch(self, spot: Spot, scale: WindScale) -> Swatch {
@@ -48,5 +53,19 @@ pub fn View.swatch(self, spot: Spot, scale: WindScale) -> Swatch {
       :rain => rain_swatch(dbz)
       :wind => scale.swatch(speed)
     }
+  }
+}
+
+pub fn label(swatch: Swatch, scale: WindScale) -> Text {
+  match swatch {
+    :paper => "page"
+    :ink => "lettering"
+    :guide => "radar and rings"
+    :missing => "missing data"
+    :no_echo => "no echo"
+    :rain(level) => rain_label(level)
+    :calm => "0-2 either way"
+    :toward(level) => "{scale.label(level)} toward"
+    :away(level) => "{scale.label(level)} away"
   }
 }

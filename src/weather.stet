@@ -11,7 +11,7 @@ pub const dry_dbz = -30.0
 pub const melting_km = 4.8
 
 // A storm at one hour. `center` is in km, and `motion` in m/s.
-pub data Weather { storm: Storm, center: Vector, motion: Vector }
+pub data Weather { storm: Storm, hour: F64, center: Vector, motion: Vector }
 
 // The weather over one place. `swirl` is the wind around the eye at the ground, and `drift` is the
 // storm's own motion, which is the same at every height.
@@ -22,7 +22,7 @@ pub fn Weather.at_hour(storm: Storm, hour: F64) -> Weather? {
   track = storm.track
   if not (track[0].hour <= hour <= track[track.size - 1].hour) { return none }
   if track.size == 1 {
-    return Weather { storm, center: place(track[0]), motion: vector(0.0, 0.0) }
+    return Weather { storm, hour, center: place(track[0]), motion: vector(0.0, 0.0) }
   }
 
   // At a corner of the track, the storm is already on its next leg.
@@ -33,6 +33,7 @@ pub fn Weather.at_hour(storm: Storm, hour: F64) -> Weather? {
   leg = place(to) - place(from)
   Weather {
     storm,
+    hour,
     center: place(from) + leg * ((hour - from.hour) / hours),
     motion: vector(leg.x / hours, leg.y / hours) * (1000.0 / 3600.0),
   }
