@@ -1,13 +1,24 @@
 // Draws one view of a scan: its map, set into its frame.
-import ./frame { map_left, map_top, page_height, page_width }
+import ./frame { map_left, map_top, page_height, page_width, ring_step }
 import ./palette { Swatch }
 import ./picture { Picture }
+import ./plane { bearing_of }
+import ./reading { is_blocked }
 import ./scales { WindScale }
-import ./scan { Pixel, Scan, map_size }
+import ./scan { Pixel, Scan, map_size, offset_of }
 import ./view { View }
 
 pub fn draw(view: View, scan: Scan) -> Picture {
+  claim result.width == page_width and result.height == page_height
   claim result.legend == view.legend()
+
+  // A display shows missing data just where the beam is blocked or doesn't reach.
+  claim every x: Pixel {
+    every y: Pixel {
+      (on_map(result, x, y) == :missing)
+        == (scan.spot(x, y).gate is not some(gate) or is_blocked(gate))
+    }
+  }
 
   scale = WindScale { limit: scan.limit }
   page = frame.draw(view, scan, scale)
@@ -15,8 +26,31 @@ pub fn draw(view: View, scan: Scan) -> Picture {
     x = at % page_width - map_left
     y = at / page_width - map_top
     is_on_map = 0 <= x < map_size and 0 <= y < map_size
-    if is_on_map { view.swatch(scan.spot(x, y), scale) } else { page.pixels[at] }
+    if is_on_map { map_swatch(view, scan, scale, x, y) } else { page.pixels[at] }
   })
 
   Picture(page_width, page_height, view.legend(), pixels)
+}
+
+spec fn on_map(page: Picture, x: Int, y: Int) -> Swatch {
+  page.pixels[(map_top + y) * page_width + map_left + x]
+}
+
+// A guide never covers missing data.
+fn map_swatch(view: View, scan: Scan, scale: WindScale, x: Pixel, y: Pixel) -> Swatch {
+  swatch = view.swatch(scan.spot(x, y), scale)
+  if swatch != :missing and is_guide(scan, x, y) { :guide } else { swatch }
+}
+
+// A small cross at the radar, and dashed rings around it.
+fn is_guide(scan: Scan, x: Pixel, y: Pixel) -> Bool {
+  range_km = scan.site.radar.range_km
+  pixels_per_km = F64(map_size / 2) / range_km
+  offset = offset_of(scan.site, x, y) * pixels_per_km
+  distance = offset.length()
+  if distance < 7.0 { return min(offset.x.abs(), offset.y.abs()) < 1.0 }
+
+  spacing = F64(ring_step(range_km)) * pixels_per_km
+  ring = (distance / spacing).round() * spacing
+  (distance - ring).abs() < 0.5 and (bearing_of(offset) * ring).floor_mod(8.0) < 4.0
 }

@@ -21,6 +21,10 @@ pub data Scan { site: Site, weather: Weather, limit: Limit, spots: List<Spot> }
   where spots.size == map_size * map_size
 
 pub fn Scan.new(site: Site, weather: Weather) -> Scan {
+  claim every x: Pixel {
+    every y: Pixel { (result.spot(x, y).gate is none) == is_out_of_range(x, y) }
+  }
+
   rays = site.sweep(weather)
   spots = parallel.filled_by(map_size * map_size, at => {
     x = at % map_size
@@ -29,6 +33,11 @@ pub fn Scan.new(site: Site, weather: Weather) -> Scan {
   })
 
   Scan { site, weather, limit: limit_of(site.radar), spots }
+}
+
+// The pixel's center is outside the circle that touches the map's edges.
+spec fn is_out_of_range(x: Int, y: Int) -> Bool {
+  (2 * x - 599) * (2 * x - 599) + (2 * y - 599) * (2 * y - 599) >= 600 * 600
 }
 
 pub fn Scan.spot(self, x: Pixel, y: Pixel) -> Spot { @spots[y * map_size + x] }
@@ -43,9 +52,7 @@ pub fn offset_of(site: Site, x: Pixel, y: Pixel) -> Vector {
 fn half_pixels(x: Pixel, y: Pixel) -> (Int, Int) { (2 * x + 1 - map_size, map_size - 1 - 2 * y) }
 
 fn gate_under(rays: [List<Gate>], x: Pixel, y: Pixel) -> Gate? {
-  // Just the pixels whose centers are inside the circle of the radar's range have a gate.
-  claim (result is none)
-    == ((2 * x - 599) * (2 * x - 599) + (2 * y - 599) * (2 * y - 599) >= 600 * 600)
+  claim (result is none) == is_out_of_range(x, y)
 
   (east, north) = half_pixels(x, y)
   distance_squared = east * east + north * north

@@ -1,0 +1,20 @@
+import ./samples { landfall, scan_of }
+
+fn Picture.on_map_at(self, x: Int, y: Int) -> Swatch {
+  @pixels[(map_top + y) * page_width + map_left + x]
+}
+
+// The example's range is 300 km, so each pixel is 1 km.
+test "rings are dashed at round distances, and stop at missing data" {
+  page = draw(each(View.rain, View.wind), scan_of(landfall()))
+  expect page.on_map_at(300, 295) == :guide
+
+  // Due north, the 200 km ring is nearly level.
+  dashes = List.filled_by(16, at => page.on_map_at(292 + at, 100)).count(pixel => pixel == :guide)
+  expect 4 <= dashes <= 12
+
+  // The hill to the northeast hides this stretch of the same ring.
+  for x in 460..475 {
+    for y in 180..195 { expect page.on_map_at(x, y) == :missing }
+  }
+}
