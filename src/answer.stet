@@ -1,0 +1,102 @@
+// Judges each spot of a display against the truth at the ground, and names what misleads there.
+import ./beam { Gate }
+import ./reading { Limit, is_blocked, read_gate, weakest_echo }
+import ./scales { calm_speed }
+import ./scan { Spot, Truth }
+
+// A display misleads once it's off by 5 dB, which is one color, or by 5 m/s.
+const rain_tolerance = 50
+const wind_tolerance = 50
+
+pub type Mark =
+  | trustworthy
+  | out_of_range
+  | blocked
+  | partly_blocked
+  | weakened
+  | too_high
+  | too_wide
+  | wrapped
+  | crosswind
+  | unseen
+
+pub fn rain_mark(spot: Spot) -> Mark {
+  // An unmarked display is less than a color from the truth, and a marked one isn't.
+  claim every limit: Limit {
+    match read_gate(spot.gate, limit) {
+      :missing => result != :trustworthy
+      :no_echo => if result == :trustworthy { spot.truth.dbz < 150 } else { spot.truth.dbz >= 100 }
+      :echo(dbz, _) => (result == :trustworthy) == ((dbz - spot.truth.dbz).abs() < 50)
+    }
+  }
+
+  claim (result == :out_of_range) == (spot.gate is none)
+  claim (result == :blocked) == (spot.gate is some(gate) and is_blocked(gate))
+
+  reached = spot.gate else return :out_of_range
+  if is_blocked(reached) { return :blocked }
+
+  echo = reached.echo
+  error = echo.received - spot.truth.dbz
+  is_dry = max(echo.received, spot.truth.dbz) < weakest_echo
+  if is_dry or error.abs() < rain_tolerance { return :trustworthy }
+
+  main_cause(error, [
+    (:too_wide, echo.widened - spot.truth.dbz),
+    (:too_high, echo.risen - echo.widened),
+    (:partly_blocked, echo.shaded - echo.risen),
+    (:weakened, echo.received - echo.shaded),
+  ])
+}
+
+pub fn wind_mark(spot: Spot, limit: Limit) -> Mark {
+  // A reading is marked as wrapped just when its true speed along the beam exceeds the limit.
+  claim (result == :wrapped)
+    == (read_gate(spot.gate, limit) is :echo(_, _)
+      and spot.gate is some(gate)
+      and gate.true_speed.abs() > limit)
+
+  // An unmarked reading is within 5 m/s of the truth, and doesn't pass a strong wind off as calm.
+  claim if result == :trustworthy {
+    read_gate(spot.gate, limit) is :echo(_, shown)
+      and (shown - spot.truth.along).abs() < 50
+      and (shown.abs() > 20 or spot.truth.speed < 70)
+  }
+
+  claim (result == :out_of_range) == (spot.gate is none)
+  claim (result == :blocked) == (spot.gate is some(gate) and is_blocked(gate))
+
+  reached = spot.gate else return :out_of_range
+  match read_gate(reached, limit) {
+    :missing => :blocked
+    :no_echo => :unseen
+    :echo(_, shown) => if shown != reached.true_speed {
+      :wrapped
+    } else {
+      unwrapped_mark(reached, spot.truth)
+    }
+  }
+}
+
+fn unwrapped_mark(gate: Gate, truth: Truth) -> Mark {
+  error = gate.true_speed - truth.along
+  if error.abs() >= wind_tolerance {
+    return main_cause(error, [
+      (:too_wide, gate.widened_speed - truth.along),
+      (:too_high, gate.true_speed - gate.widened_speed),
+    ])
+  }
+
+  shown = gate.true_speed.abs()
+  if shown <= calm_speed and truth.speed - shown >= wind_tolerance {
+    :crosswind
+  } else {
+    :trustworthy
+  }
+}
+
+// The parts add up to the error. This picks the one that pushes furthest in the error's direction.
+fn main_cause(error: Int, parts: [(Mark, Int)]) -> Mark {
+  (cause, _) = parts.max_by(((_, part)) => part * error.sign()) else panic("there are causes")
+  cause
+}
