@@ -1,5 +1,6 @@
 // Judges each spot of a display against the truth at the ground, and names what misleads there.
 import ./beam { Gate }
+import ./palette { Mark }
 import ./reading { Limit, is_blocked, read_gate, weakest_echo }
 import ./scales { calm_speed }
 import ./scan { Spot, Truth }
@@ -7,18 +8,6 @@ import ./scan { Spot, Truth }
 // A display misleads once it's off by 5 dB, which is one color, or by 5 m/s.
 const rain_tolerance = 50
 const wind_tolerance = 50
-
-pub type Mark =
-  | trustworthy
-  | out_of_range
-  | blocked
-  | partly_blocked
-  | weakened
-  | too_high
-  | too_wide
-  | wrapped
-  | crosswind
-  | unseen
 
 pub fn rain_mark(spot: Spot) -> Mark {
   // An unmarked display is less than a color from the truth, and a marked one isn't.

@@ -11,7 +11,8 @@ import ./scan { Scan }
 import ./scene { Hour }
 import ./weather { Weather }
 
-// Scans an invented hurricane with a simulated radar, and saves the rain and wind displays.
+// Scans an invented hurricane with a simulated radar, and saves the rain and wind displays with an
+// answer that marks where they mislead.
 data Options {
   scene_file: cli.File,  // a JSON file that describes the storm, the radar and the hills
   out: cli.File,         // the folder for the pictures, which is made if it's missing
@@ -28,6 +29,7 @@ fn outputs_of(scan: Scan) -> List<Output> {
   [
     Output { name: "rain.ppm", bytes: ppm.encode(panel.draw(:rain, scan)) },
     Output { name: "wind.ppm", bytes: ppm.encode(panel.draw(:wind, scan)) },
+    Output { name: "answer.ppm", bytes: ppm.encode(panel.draw_answer(scan)) },
   ]
 }
 

@@ -9,7 +9,7 @@ fn with_scene(source: Str, commands: fn()) {
 test "the pictures are saved in a new folder" with scenarios {
   with_scene(landfall_source, () => {
     expect run_command("scene.json --out a/b") == CommandResult {}
-    for name in ["rain", "wind"] {
+    for name in ["rain", "wind", "answer"] {
       expect read_file_bytes("a/b/{name}.ppm") is some(bytes) and bytes.starts_with("P6\n")
     }
   })

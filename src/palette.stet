@@ -3,6 +3,20 @@
 pub type RainLevel = Int where 0 <= it < 12
 pub type WindLevel = Int where 0 <= it < 6
 
+// What the answer says of a place.
+pub table Mark   | color: u32 | label: Str {
+  trustworthy    | 0x1d3a32   | "can be trusted"
+  out_of_range   | 0xb9b9c0   | "out of range"
+  blocked        | 0x7a5a3c   | "blocked by a hill"
+  partly_blocked | 0xd2a56a   | "partly blocked"
+  weakened       | 0xf0503c   | "weakened by rain"
+  too_high       | 0x4aa3f0   | "beam too high"
+  too_wide       | 0xffd83d   | "beam too wide"
+  wrapped        | 0xe64fd8   | "wrapped"
+  crosswind      | 0x7ef0d0   | "crosswind, not calm"
+  unseen         | 0x565c78   | "no echo, wind unseen"
+}
+
 pub type Swatch =
   | paper
   | ink
@@ -13,6 +27,7 @@ pub type Swatch =
   | calm
   | toward(WindLevel)
   | away(WindLevel)
+  | mark(Mark)
 
 const rain_colors: [u32; 12] = [
   0x34507e, 0x3f7fbf, 0x4fb8d8, 0x4cc978, 0x1f9e3c, 0xa6d435, 0xf7e532, 0xf7a524, 0xec5a1c,
@@ -34,6 +49,7 @@ pub fn Swatch.color(self) -> u32 {
     :calm => 0xfaf6dc
     :toward(level) => toward_colors[level]
     :away(level) => away_colors[level]
+    :mark(mark) => mark.color
   }
 }
 

@@ -1,6 +1,7 @@
 // Draws one view of a scan: its map, set into its frame.
+import ./answer { rain_mark, wind_mark }
 import ./frame { map_left, map_top, page_height, page_width, ring_step }
-import ./palette { Swatch }
+import ./palette { Mark, Swatch }
 import ./picture { Picture }
 import ./plane { bearing_of }
 import ./reading { is_blocked }
@@ -8,15 +9,37 @@ import ./scales { WindScale }
 import ./scan { Pixel, Scan, map_size, offset_of }
 import ./view { View }
 
+// Rain is on the left, and wind on the right.
+pub fn draw_answer(scan: Scan) -> Picture {
+  draw(:rain_marks, scan).beside(draw(:wind_marks, scan))
+}
+
 pub fn draw(view: View, scan: Scan) -> Picture {
   claim result.width == page_width and result.height == page_height
   claim result.legend == view.legend()
 
   // A display shows missing data just where the beam is blocked or doesn't reach.
-  claim every x: Pixel {
-    every y: Pixel {
-      (on_map(result, x, y) == :missing)
-        == (scan.spot(x, y).gate is not some(gate) or is_blocked(gate))
+  claim if view is :rain | :wind {
+    every x: Pixel {
+      every y: Pixel {
+        (on_map(result, x, y) == :missing)
+          == (scan.spot(x, y).gate is not some(gate) or is_blocked(gate))
+      }
+    }
+  }
+
+  // The answer shows every mark that was found, and no other.
+  claim if view == :rain_marks {
+    every x: Pixel {
+      every y: Pixel { shows(on_map(result, x, y), rain_mark(scan.spot(x, y))) }
+    }
+  }
+
+  claim if view == :wind_marks {
+    every x: Pixel {
+      every y: Pixel {
+        shows(on_map(result, x, y), wind_mark(scan.spot(x, y), scan.limit))
+      }
     }
   }
 
@@ -36,10 +59,15 @@ spec fn on_map(page: Picture, x: Int, y: Int) -> Swatch {
   page.pixels[(map_top + y) * page_width + map_left + x]
 }
 
-// A guide never covers missing data.
+spec fn shows(pixel: Swatch, mark: Mark) -> Bool {
+  pixel == :mark(mark) or (mark == :trustworthy and pixel == :guide)
+}
+
+// A guide never covers missing data, or the mark of a misleading area.
 fn map_swatch(view: View, scan: Scan, scale: WindScale, x: Pixel, y: Pixel) -> Swatch {
   swatch = view.swatch(scan.spot(x, y), scale)
-  if swatch != :missing and is_guide(scan, x, y) { :guide } else { swatch }
+  is_warning = swatch == :missing or (swatch is :mark(mark) and mark != :trustworthy)
+  if not is_warning and is_guide(scan, x, y) { :guide } else { swatch }
 }
 
 // A small cross at the radar, and dashed rings around it.

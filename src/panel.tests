@@ -1,4 +1,4 @@
-import ./samples { landfall, scan_of }
+import ./samples { landfall, pinhole, scan_of }
 
 fn Picture.on_map_at(self, x: Int, y: Int) -> Swatch {
   @pixels[(map_top + y) * page_width + map_left + x]
@@ -16,5 +16,14 @@ test "rings are dashed at round distances, and stop at missing data" {
   // The hill to the northeast hides this stretch of the same ring.
   for x in 460..475 {
     for y in 180..195 { expect page.on_map_at(x, y) == :missing }
+  }
+}
+
+test "the examples show every kind of illusion" {
+  pixels = draw_answer(scan_of(landfall())).pixels + draw_answer(scan_of(pinhole())).pixels
+  for mark in Mark.all {
+    // A box in a legend is 540 pixels.
+    boxes = 2 * [View.rain_marks, View.wind_marks].count(view => view.legend().has(:mark(mark)))
+    expect pixels.count(pixel => pixel == :mark(mark)) > 540 * boxes + 200
   }
 }

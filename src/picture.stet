@@ -26,6 +26,19 @@ pub fn Picture.new(
   Picture { width, height, legend, pixels }
 }
 
+pub fn Picture.beside(self, right: Picture) -> Picture {
+  require @height == right.height
+
+  width = @width + right.width
+  pixels = List<Swatch>.filled_by(width * @height, at => {
+    x = at % width
+    y = at / width
+    if x < @width { @pixels[y * @width + x] } else { right.pixels[y * right.width + x - @width] }
+  })
+
+  Picture { width, height: @height, legend: @legend + right.legend, pixels }
+}
+
 pub data Rectangle { left: Int, top: Int, width: Int, height: Int }
 
 pub fn Picture.fill(edit self, area: Rectangle, swatch: Swatch) {
@@ -53,4 +66,10 @@ test "text is drawn in ink, and nothing else changes" {
   var picture = Picture(6, 9, [:paper, :ink], List.filled(54, Swatch.paper))
   picture.write("-", 1, 0, dot: 1)
   expect List.filled_by(54, at => at).filter(at => picture.pixels[at] == :ink) == [20, 21, 22]
+}
+
+test "two pictures join row by row" {
+  joined = Picture(1, 2, [:ink, :paper], [:ink, :paper])
+    .beside(Picture(2, 2, [:calm, :guide], [:calm, :guide, :guide, :calm]))
+  expect joined.width == 3 and joined.pixels == [:ink, :calm, :guide, :paper, :guide, :calm]
 }

@@ -5,6 +5,11 @@ import ./weather { Weather }
 import ./scene { Eye, Scene, Storm, TrackPoint, Winds }
 
 pub const landfall_source: Str = embed "../examples/landfall.json"
+const pinhole_source: Str = embed "../examples/pinhole.json"
+
+pub fn pinhole() -> Scene {
+  scene.parse(pinhole_source) catch _ { panic("the example is valid") }
+}
 
 pub fn landfall() -> Scene {
   scene.parse(landfall_source) catch _ { panic("the example is valid") }

@@ -8,7 +8,7 @@ fn complaint(part: Str, replacement: Str) -> Text {
 
 test "what a scene leaves out takes its default" {
   scene = parse(landfall_source)
-  expect scene.radar == Radar { range_km: 300.0 }
+  expect scene.radar == Radar { elevation_deg: 0.9, beam_width_deg: 1.6, range_km: 300.0 }
   expect scene.storm.winds == Winds { max_mps: 58.0, inflow_deg: 20.0, decay: 0.5 }
   expect scene.storm.bands.size == 3 and scene.hills.size == 3
 }

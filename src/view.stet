@@ -1,12 +1,16 @@
 // The maps that can be drawn of a scan: each one's legend, and the swatch that it gives a spot.
-import ./palette { RainLevel, Swatch, WindLevel }
-import ./reading { is_blocked, read_gate }
+import ./answer { rain_mark, wind_mark }
+import ./beam { Tenths }
+import ./palette { Mark, RainLevel, Swatch, WindLevel }
+import ./reading { read_gate }
 import ./scales { WindScale, rain_label, rain_swatch }
 import ./scan { Spot }
 
 pub table View | title: Str {
   rain         | "Rain display, in dBZ"
   wind         | "Wind display, in m/s along the beam"
+  rain_marks   | "Where the rain display misleads"
+  wind_marks   | "Where the wind display misleads"
 }
 
 fn rain_levels() -> List<Swatch> {
@@ -30,29 +34,43 @@ fn wind_levels() -> List<Swatch> {
   away + [:calm] + toward
 }
 
+const rain_marks: List<Mark> = [:weakened, :too_high, :too_wide, :partly_blocked]
+const wind_marks: List<Mark> = [:wrapped, :too_high, :too_wide, :crosswind, :unseen]
+
+fn marks(own: [Mark]) -> List<Swatch> {
+  own.map(mark => Swatch.mark(mark)) + [:mark(:blocked), :mark(:out_of_range), :mark(:trustworthy)]
+}
+
 // From top to bottom.
 pub fn View.legend(self) -> List<Swatch> {
   claim result.has(:guide) and result.has(:ink) and result.has(:paper)
 
   own = match self {
-    :rain => rain_levels()
-    :wind => wind_levels()
+    :rain => rain_levels() + [:no_echo, :missing]
+    :wind => wind_levels() + [:no_echo, :missing]
+    :rain_marks => marks(rain_marks)
+    :wind_marks => marks(wind_marks)
   }
 
-  own + [:no_echo, :missing, :guide, :ink, :paper]
+  own + [:guide, :ink, :paper]
 }
 
 pub fn View.swatch(self, spot: Spot, scale: WindScale) -> Swatch {
   claim @legend().has(result)
-  claim (result == :missing) == (spot.gate is not some(gate) or is_blocked(gate))
 
+  match self {
+    :rain => displayed(spot, scale, (dbz, _) => rain_swatch(dbz))
+    :wind => displayed(spot, scale, (_, speed) => scale.swatch(speed))
+    :rain_marks => :mark(rain_mark(spot))
+    :wind_marks => :mark(wind_mark(spot, scale.limit))
+  }
+}
+
+fn displayed(spot: Spot, scale: WindScale, echo_swatch: fn(Tenths, Tenths) -> Swatch) -> Swatch {
   match read_gate(spot.gate, scale.limit) {
     :missing => :missing
     :no_echo => :no_echo
-    :echo(dbz, speed) => match self {
-      :rain => rain_swatch(dbz)
-      :wind => scale.swatch(speed)
-    }
+    :echo(dbz, speed) => echo_swatch(dbz, speed)
   }
 }
 
@@ -67,5 +85,6 @@ pub fn label(swatch: Swatch, scale: WindScale) -> Text {
     :calm => "0-2 either way"
     :toward(level) => "{scale.label(level)} toward"
     :away(level) => "{scale.label(level)} away"
+    :mark(mark) => mark.label
   }
 }
