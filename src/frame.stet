@@ -5,7 +5,7 @@ import ./reading
 import ./scales { WindScale }
 import ./scan { Scan, map_size }
 import ./scene { Radar }
-import ./view { View, label }
+import ./view { View }
 
 pub const page_width = 1000
 pub const page_height = 750
@@ -25,7 +25,10 @@ pub fn draw(view: View, scan: Scan, scale: WindScale) -> Picture {
   page.write(view.title, map_left, 14, dot: 3)
   page.write(caption(scan.weather.hour, scan.site.radar), map_left, 52)
   draw_axes(edit page, scan.site.radar.range_km)
-  for row, swatch in view.legend() { draw_entry(edit page, row, swatch, label(swatch, scale)) }
+  for row, swatch in view.legend() {
+    draw_entry(edit page, row, swatch, view.label(swatch, scale))
+  }
+
   page
 }
 

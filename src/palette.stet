@@ -1,7 +1,9 @@
 // Every color that a picture can have. Pictures hold swatches and not colors, so nothing can blend.
 
 pub type RainLevel = Int where 0 <= it < 12
-pub type WindLevel = Int where 0 <= it < 6
+
+// Six levels reach the radar's limit, and four more show true speeds beyond it.
+pub type WindLevel = Int where 0 <= it < 10
 
 // What the answer says of a place.
 pub table Mark   | color: u32 | label: Str {
@@ -34,8 +36,15 @@ const rain_colors: [u32; 12] = [
   0xbf1424, 0xe24bd0, 0x8e3fd6,
 ]
 
-const toward_colors: [u32; 6] = [0xc2e8b8, 0x8fd6a0, 0x55bf98, 0x22a39c, 0x1482b0, 0x1a5cc0]
-const away_colors: [u32; 6] = [0xfcd59a, 0xfbb269, 0xf68c45, 0xe9602f, 0xd0342a, 0xa01430]
+const toward_colors: [u32; 10] = [
+  0xc2e8b8, 0x8fd6a0, 0x55bf98, 0x22a39c, 0x1482b0, 0x1a5cc0, 0x3a30a8, 0x6648dc, 0x9678f2,
+  0xc9b8ff,
+]
+
+const away_colors: [u32; 10] = [
+  0xfcd59a, 0xfbb269, 0xf68c45, 0xe9602f, 0xd0342a, 0xa01430, 0x701050, 0xb0207a, 0xe048a8,
+  0xff9cd6,
+]
 
 // As 0xrrggbb.
 pub fn Swatch.color(self) -> u32 {

@@ -9,9 +9,11 @@ import ./scales { WindScale }
 import ./scan { Pixel, Scan, map_size, offset_of }
 import ./view { View }
 
-// Rain is on the left, and wind on the right.
+// Rain is on the left and wind on the right, with the marks above the truth.
 pub fn draw_answer(scan: Scan) -> Picture {
-  draw(:rain_marks, scan).beside(draw(:wind_marks, scan))
+  marks = draw(:rain_marks, scan).beside(draw(:wind_marks, scan))
+  truth = draw(:true_rain, scan).beside(draw(:unwrapped, scan))
+  marks.above(truth)
 }
 
 pub fn draw(view: View, scan: Scan) -> Picture {

@@ -27,3 +27,18 @@ test "the examples show every kind of illusion" {
     expect pixels.count(pixel => pixel == :mark(mark)) > 540 * boxes + 200
   }
 }
+
+test "the true speeds are past the limit just where the marks say wrapped" {
+  scan = scan_of(landfall())
+  (marks, speeds, display) = (draw(:wind_marks, scan), draw(:unwrapped, scan), draw(:wind, scan))
+  for y in 0..map_size {
+    for x in 0..map_size {
+      speed = speeds.on_map_at(x, y)
+      if speed == :guide { continue }
+
+      is_past_limit = speed is :toward(level) | :away(level) and level >= 6
+      expect is_past_limit == (marks.on_map_at(x, y) == :mark(:wrapped))
+      expect is_past_limit == (display.on_map_at(x, y) != speed)
+    }
+  }
+}

@@ -39,6 +39,17 @@ pub fn Picture.beside(self, right: Picture) -> Picture {
   Picture { width, height: @height, legend: @legend + right.legend, pixels }
 }
 
+pub fn Picture.above(self, below: Picture) -> Picture {
+  require @width == below.width
+
+  Picture {
+    width: @width,
+    height: @height + below.height,
+    legend: @legend + below.legend,
+    pixels: @pixels + below.pixels,
+  }
+}
+
 pub data Rectangle { left: Int, top: Int, width: Int, height: Int }
 
 pub fn Picture.fill(edit self, area: Rectangle, swatch: Swatch) {
@@ -72,4 +83,9 @@ test "two pictures join row by row" {
   joined = Picture(1, 2, [:ink, :paper], [:ink, :paper])
     .beside(Picture(2, 2, [:calm, :guide], [:calm, :guide, :guide, :calm]))
   expect joined.width == 3 and joined.pixels == [:ink, :calm, :guide, :paper, :guide, :calm]
+}
+
+test "one picture goes above another" {
+  joined = Picture(1, 1, [:ink], [:ink]).above(Picture(1, 2, [:calm], [:calm, :calm]))
+  expect joined.height == 3 and joined.pixels == [:ink, :calm, :calm]
 }

@@ -24,19 +24,27 @@ pub const calm_speed = 20
 
 pub data WindScale { limit: Limit }
 
-// The speed above which a level begins. Six levels reach the limit, and they meet at half m/s.
+// The speed above which a level begins. Up to the limit they meet at half m/s, and beyond it each
+// covers 10 m/s.
 fn WindScale.edge(self, level: Int) -> Int {
-  if level == 6 { @limit } else { calm_speed + ((@limit - calm_speed) * level + 15) / 30 * 5 }
+  if level >= 6 { return @limit + 100 * (level - 6) }
+  calm_speed + ((@limit - calm_speed) * level + 15) / 30 * 5
 }
 
 pub fn WindScale.swatch(self, speed: Tenths) -> Swatch {
   if speed.abs() <= calm_speed { return :calm }
 
   var level: WindLevel = 0
-  while level < 5 and speed.abs() > @edge(level + 1) { level += 1 }
+  while level < 9 and speed.abs() > @edge(level + 1) {
+    invariant speed.abs() > @edge(level)
+
+    level += 1
+  }
+
   if speed < 0 { :toward(level) } else { :away(level) }
 }
 
 pub fn WindScale.label(self, level: WindLevel) -> Text {
-  "{shown(@edge(level))}-{shown(@edge(level + 1))}"
+  low = shown(@edge(level))
+  if level == 9 { "over {low}" } else { "{low}-{shown(@edge(level + 1))}" }
 }

@@ -11,7 +11,7 @@ test "a wind color includes its faster edge" {
 }
 
 test "no wind color is empty, whatever the limit" (scale: WindScale) {
-  for level in 0..6 { expect scale.edge(level) < scale.edge(level + 1) }
+  for level in 0..9 { expect scale.edge(level) < scale.edge(level + 1) }
 }
 
 // The two numbers of a label such as "6-10.5", in tenths.
@@ -31,9 +31,11 @@ test "rain is within what its color's label says" {
 }
 
 test "a wind is within what its color's label says" (scale: WindScale) {
-  for speed in 21..=scale.limit {
+  for speed in 21..=scale.limit + 300 {
     :away(level) = scale.swatch(speed) else panic("it's away")
     (low, high) = span_of(scale.label(level))
     expect low < speed <= high and scale.swatch(-speed) == :toward(level)
   }
+
+  expect scale.swatch(scale.limit + 301) == :away(9)
 }

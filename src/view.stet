@@ -1,7 +1,7 @@
 // The maps that can be drawn of a scan: each one's legend, and the swatch that it gives a spot.
 import ./answer { rain_mark, wind_mark }
 import ./beam { Tenths }
-import ./palette { Mark, RainLevel, Swatch, WindLevel }
+import ./palette { Mark, RainLevel, Swatch }
 import ./reading { read_gate }
 import ./scales { WindScale, rain_label, rain_swatch }
 import ./scan { Spot }
@@ -11,6 +11,8 @@ pub table View | title: Str {
   wind         | "Wind display, in m/s along the beam"
   rain_marks   | "Where the rain display misleads"
   wind_marks   | "Where the wind display misleads"
+  true_rain    | "True rain at the ground, in dBZ"
+  unwrapped    | "True speed along the beam, in m/s"
 }
 
 fn rain_levels() -> List<Swatch> {
@@ -21,14 +23,16 @@ fn rain_levels() -> List<Swatch> {
   levels
 }
 
-fn wind_levels() -> List<Swatch> {
-  claim result.has(:calm)
-  claim every level: WindLevel { result.has(:away(level)) and result.has(:toward(level)) }
+fn wind_levels(count: Int) -> List<Swatch> {
+  require 0 <= count <= 10
 
-  away = List<Swatch>.filled_by(6, at => :away(5 - at))
-  toward = List<Swatch>.filled_by(6, at => :toward(at))
-  prove every level: WindLevel {
-    away[5 - level] == :away(level) and toward[level] == :toward(level)
+  claim result.has(:calm)
+  claim every level in 0..count { result.has(:away(level)) and result.has(:toward(level)) }
+
+  away = List<Swatch>.filled_by(count, at => :away(count - 1 - at))
+  toward = List<Swatch>.filled_by(count, at => :toward(at))
+  prove every level in 0..count {
+    away[count - 1 - level] == :away(level) and toward[level] == :toward(level)
   }
 
   away + [:calm] + toward
@@ -47,9 +51,11 @@ pub fn View.legend(self) -> List<Swatch> {
 
   own = match self {
     :rain => rain_levels() + [:no_echo, :missing]
-    :wind => wind_levels() + [:no_echo, :missing]
+    :wind => wind_levels(6) + [:no_echo, :missing]
     :rain_marks => marks(rain_marks)
     :wind_marks => marks(wind_marks)
+    :true_rain => rain_levels() + [:no_echo]
+    :unwrapped => wind_levels(10) + [:no_echo, :missing]
   }
 
   own + [:guide, :ink, :paper]
@@ -63,6 +69,11 @@ pub fn View.swatch(self, spot: Spot, scale: WindScale) -> Swatch {
     :wind => displayed(spot, scale, (_, speed) => scale.swatch(speed))
     :rain_marks => :mark(rain_mark(spot))
     :wind_marks => :mark(wind_mark(spot, scale.limit))
+    :true_rain => rain_swatch(spot.truth.dbz)
+    :unwrapped => {
+      gate = spot.gate else return :missing
+      displayed(spot, scale, (_, _) => scale.swatch(gate.true_speed))
+    }
   }
 }
 
@@ -74,13 +85,13 @@ fn displayed(spot: Spot, scale: WindScale, echo_swatch: fn(Tenths, Tenths) -> Sw
   }
 }
 
-pub fn label(swatch: Swatch, scale: WindScale) -> Text {
+pub fn View.label(self, swatch: Swatch, scale: WindScale) -> Text {
   match swatch {
     :paper => "page"
     :ink => "lettering"
     :guide => "radar and rings"
     :missing => "missing data"
-    :no_echo => "no echo"
+    :no_echo => if self == :true_rain { "under 10" } else { "no echo" }
     :rain(level) => rain_label(level)
     :calm => "0-2 either way"
     :toward(level) => "{scale.label(level)} toward"
