@@ -64,6 +64,11 @@ fn Site.slope(self, widths: F64) -> F64 {
   (@radar.elevation_deg + widths * @radar.beam_width_deg).to_radians().tan()
 }
 
+// The height of the beam's middle above the sea, in km.
+pub fn Site.middle_height(self, distance: F64) -> F64 {
+  @antenna.line_height(@slope(0.0), distance)
+}
+
 // One full turn, clockwise from north.
 pub fn Site.sweep(self, weather: Weather) -> List<List<Gate>> {
   parallel.filled_by(ray_count, ray => @ray(weather, (F64(ray) + 0.5) * tau / F64(ray_count)))

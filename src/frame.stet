@@ -16,7 +16,7 @@ const map_bottom = map_top + map_size
 const legend_left = map_left + map_size + 30
 
 // The map's own square is left blank.
-pub fn draw(view: View, scan: Scan, scale: WindScale) -> Picture {
+pub fn draw(view: View, scan: Scan) -> Picture {
   claim result.width == page_width and result.height == page_height
   claim result.legend == view.legend()
 
@@ -25,6 +25,7 @@ pub fn draw(view: View, scan: Scan, scale: WindScale) -> Picture {
   page.write(view.title, map_left, 14, dot: 3)
   page.write(caption(scan.weather.hour, scan.site.radar), map_left, 52)
   draw_axes(edit page, scan.site.radar.range_km)
+  scale = WindScale { limit: scan.limit }
   for row, swatch in view.legend() {
     draw_entry(edit page, row, swatch, view.label(swatch, scale))
   }

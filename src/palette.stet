@@ -5,6 +5,9 @@ pub type RainLevel = Int where 0 <= it < 12
 // Six levels reach the radar's limit, and four more show true speeds beyond it.
 pub type WindLevel = Int where 0 <= it < 10
 
+// A step of ground wind or of beam height.
+pub type Shade = Int where 0 <= it < 10
+
 // What the answer says of a place.
 pub table Mark   | color: u32 | label: Str {
   trustworthy    | 0x1d3a32   | "can be trusted"
@@ -30,6 +33,10 @@ pub type Swatch =
   | toward(WindLevel)
   | away(WindLevel)
   | mark(Mark)
+  | speed(Shade)
+  | height(Shade)
+  | hill
+  | track
 
 const rain_colors: [u32; 12] = [
   0x34507e, 0x3f7fbf, 0x4fb8d8, 0x4cc978, 0x1f9e3c, 0xa6d435, 0xf7e532, 0xf7a524, 0xec5a1c,
@@ -46,6 +53,16 @@ const away_colors: [u32; 10] = [
   0xff9cd6,
 ]
 
+const speed_colors: [u32; 10] = [
+  0x1b2a55, 0x2a4a86, 0x2f74a0, 0x2f9e9a, 0x6cc070, 0xd6d84a, 0xf5a83c, 0xe86a34, 0xc82c4c,
+  0xf7c4e0,
+]
+
+const height_colors: [u32; 10] = [
+  0x10243c, 0x1a3856, 0x244c70, 0x30628a, 0x3e78a2, 0x528eb6, 0x6aa4c8, 0x86b8d8, 0xa2cae4,
+  0xbedcf0,
+]
+
 // As 0xrrggbb.
 pub fn Swatch.color(self) -> u32 {
   match self {
@@ -59,6 +76,10 @@ pub fn Swatch.color(self) -> u32 {
     :toward(level) => toward_colors[level]
     :away(level) => away_colors[level]
     :mark(mark) => mark.color
+    :speed(shade) => speed_colors[shade]
+    :height(shade) => height_colors[shade]
+    :hill => 0x9a7448
+    :track => 0xff7a2e
   }
 }
 

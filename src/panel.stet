@@ -5,15 +5,15 @@ import ./palette { Mark, Swatch }
 import ./picture { Picture }
 import ./plane { bearing_of }
 import ./reading { is_blocked }
-import ./scales { WindScale }
 import ./scan { Pixel, Scan, map_size, offset_of }
 import ./view { View }
 
-// Rain is on the left and wind on the right, with the marks above the truth.
+// Three rows of two maps: the marks, the truth to set beside the displays, and what lies behind it.
 pub fn draw_answer(scan: Scan) -> Picture {
   marks = draw(:rain_marks, scan).beside(draw(:wind_marks, scan))
   truth = draw(:true_rain, scan).beside(draw(:unwrapped, scan))
-  marks.above(truth)
+  setting = draw(:layout, scan).beside(draw(:ground_wind, scan))
+  marks.above(truth).above(setting)
 }
 
 pub fn draw(view: View, scan: Scan) -> Picture {
@@ -45,13 +45,12 @@ pub fn draw(view: View, scan: Scan) -> Picture {
     }
   }
 
-  scale = WindScale { limit: scan.limit }
-  page = frame.draw(view, scan, scale)
+  page = frame.draw(view, scan)
   pixels = List<Swatch>.filled_by(page_width * page_height, at => {
     x = at % page_width - map_left
     y = at / page_width - map_top
     is_on_map = 0 <= x < map_size and 0 <= y < map_size
-    if is_on_map { map_swatch(view, scan, scale, x, y) } else { page.pixels[at] }
+    if is_on_map { map_swatch(view, scan, x, y) } else { page.pixels[at] }
   })
 
   Picture(page_width, page_height, view.legend(), pixels)
@@ -66,8 +65,8 @@ spec fn shows(pixel: Swatch, mark: Mark) -> Bool {
 }
 
 // A guide never covers missing data, or the mark of a misleading area.
-fn map_swatch(view: View, scan: Scan, scale: WindScale, x: Pixel, y: Pixel) -> Swatch {
-  swatch = view.swatch(scan.spot(x, y), scale)
+fn map_swatch(view: View, scan: Scan, x: Pixel, y: Pixel) -> Swatch {
+  swatch = view.swatch(scan, x, y)
   is_warning = swatch == :missing or (swatch is :mark(mark) and mark != :trustworthy)
   if not is_warning and is_guide(scan, x, y) { :guide } else { swatch }
 }

@@ -1,6 +1,6 @@
 // Which swatch stands for which amount of rain or wind.
 import ./beam { Tenths }
-import ./palette { RainLevel, Swatch, WindLevel }
+import ./palette { RainLevel, Shade, Swatch, WindLevel }
 import ./reading { Limit, weakest_echo }
 
 // Each rain color covers 5 dBZ, and the last has no top.
@@ -32,6 +32,14 @@ fn WindScale.edge(self, level: Int) -> Int {
 }
 
 pub fn WindScale.swatch(self, speed: Tenths) -> Swatch {
+  // The colors past the first six are for speeds past the limit, and no others.
+  claim match result {
+    :calm => speed.abs() <= 20
+    :toward(level) => speed < -20 and (level >= 6) == (-speed > @limit)
+    :away(level) => speed > 20 and (level >= 6) == (speed > @limit)
+    else => false
+  }
+
   if speed.abs() <= calm_speed { return :calm }
 
   var level: WindLevel = 0
@@ -47,4 +55,18 @@ pub fn WindScale.swatch(self, speed: Tenths) -> Swatch {
 pub fn WindScale.label(self, level: WindLevel) -> Text {
   low = shown(@edge(level))
   if level == 9 { "over {low}" } else { "{low}-{shown(@edge(level + 1))}" }
+}
+
+// The whole wind at the ground, in steps of 10 m/s.
+pub fn speed_swatch(speed: Tenths) -> Swatch { :speed(min(speed.abs() / 100, 9)) }
+
+pub fn speed_label(shade: Shade) -> Text { shade_label(shade, 10) }
+
+// In steps of 1 km. The last has no top.
+pub fn height_swatch(height_km: F64) -> Swatch { :height(height_km.to_int_clamped(0, 9)) }
+
+pub fn height_label(shade: Shade) -> Text { shade_label(shade, 1) }
+
+fn shade_label(shade: Shade, step: Int) -> Text {
+  if shade == 9 { "{shade * step} and up" } else { "{shade * step}-{(shade + 1) * step}" }
 }

@@ -39,3 +39,9 @@ test "a wind is within what its color's label says" (scale: WindScale) {
 
   expect scale.swatch(scale.limit + 301) == :away(9)
 }
+
+test "ground winds and beam heights go in even steps" {
+  expect speed_swatch(399) == :speed(3) and speed_label(3) == "30-40"
+  expect speed_swatch(2000) == :speed(9) and speed_label(9) == "90 and up"
+  expect height_swatch(2.0) == :height(2) and height_label(2) == "2-3"
+}

@@ -1,10 +1,10 @@
 // The maps that can be drawn of a scan: each one's legend, and the swatch that it gives a spot.
 import ./answer { rain_mark, wind_mark }
-import ./beam { Tenths }
-import ./palette { Mark, RainLevel, Swatch }
-import ./reading { read_gate }
-import ./scales { WindScale, rain_label, rain_swatch }
-import ./scan { Spot }
+import ./layout
+import ./palette { Mark, RainLevel, Shade, Swatch }
+import ./reading { Limit, read_gate }
+import ./scales { WindScale, height_label, rain_label, rain_swatch, speed_label, speed_swatch }
+import ./scan { Pixel, Scan, Spot }
 
 pub table View | title: Str {
   rain         | "Rain display, in dBZ"
@@ -13,6 +13,8 @@ pub table View | title: Str {
   wind_marks   | "Where the wind display misleads"
   true_rain    | "True rain at the ground, in dBZ"
   unwrapped    | "True speed along the beam, in m/s"
+  layout       | "Track, hills and beam height, in km"
+  ground_wind  | "True wind at the ground, in m/s"
 }
 
 fn rain_levels() -> List<Swatch> {
@@ -38,6 +40,22 @@ fn wind_levels(count: Int) -> List<Swatch> {
   away + [:calm] + toward
 }
 
+fn height_shades() -> List<Swatch> {
+  claim every shade: Shade { result.has(:height(shade)) }
+
+  shades = List<Swatch>.filled_by(10, at => :height(9 - at))
+  prove every shade: Shade { shades[9 - shade] == :height(shade) }
+  shades
+}
+
+fn speed_shades() -> List<Swatch> {
+  claim every shade: Shade { result.has(:speed(shade)) }
+
+  shades = List<Swatch>.filled_by(10, at => :speed(9 - at))
+  prove every shade: Shade { shades[9 - shade] == :speed(shade) }
+  shades
+}
+
 const rain_marks: List<Mark> = [:weakened, :too_high, :too_wide, :partly_blocked]
 const wind_marks: List<Mark> = [:wrapped, :too_high, :too_wide, :crosswind, :unseen]
 
@@ -56,32 +74,58 @@ pub fn View.legend(self) -> List<Swatch> {
     :wind_marks => marks(wind_marks)
     :true_rain => rain_levels() + [:no_echo]
     :unwrapped => wind_levels(10) + [:no_echo, :missing]
+    :layout => height_shades() + [:hill, :track, :missing]
+    :ground_wind => speed_shades()
   }
 
   own + [:guide, :ink, :paper]
 }
 
-pub fn View.swatch(self, spot: Spot, scale: WindScale) -> Swatch {
+pub fn View.swatch(self, scan: Scan, x: Pixel, y: Pixel) -> Swatch {
   claim @legend().has(result)
 
+  spot = scan.spot(x, y)
   match self {
-    :rain => displayed(spot, scale, (dbz, _) => rain_swatch(dbz))
-    :wind => displayed(spot, scale, (_, speed) => scale.swatch(speed))
+    :rain => rain_display(spot, scan.limit)
+    :wind => wind_display(spot, scan.limit)
     :rain_marks => :mark(rain_mark(spot))
-    :wind_marks => :mark(wind_mark(spot, scale.limit))
+    :wind_marks => :mark(wind_mark(spot, scan.limit))
     :true_rain => rain_swatch(spot.truth.dbz)
-    :unwrapped => {
-      gate = spot.gate else return :missing
-      displayed(spot, scale, (_, _) => scale.swatch(gate.true_speed))
-    }
+    :unwrapped => unwrapped_wind(spot, scan.limit)
+    :layout => layout.swatch_at(scan, x, y)
+    :ground_wind => speed_swatch(spot.truth.speed)
   }
 }
 
-fn displayed(spot: Spot, scale: WindScale, echo_swatch: fn(Tenths, Tenths) -> Swatch) -> Swatch {
-  match read_gate(spot.gate, scale.limit) {
+fn rain_display(spot: Spot, limit: Limit) -> Swatch {
+  claim View.rain.legend().has(result)
+
+  match read_gate(spot.gate, limit) {
     :missing => :missing
     :no_echo => :no_echo
-    :echo(dbz, speed) => echo_swatch(dbz, speed)
+    :echo(dbz, _) => rain_swatch(dbz)
+  }
+}
+
+fn wind_display(spot: Spot, limit: Limit) -> Swatch {
+  claim View.wind.legend().has(result)
+
+  match read_gate(spot.gate, limit) {
+    :missing => :missing
+    :no_echo => :no_echo
+    :echo(_, speed) => WindScale { limit }.swatch(speed)
+  }
+}
+
+// The wind display of a radar with no limit.
+fn unwrapped_wind(spot: Spot, limit: Limit) -> Swatch {
+  claim View.unwrapped.legend().has(result)
+
+  gate = spot.gate else return :missing
+  match read_gate(gate, limit) {
+    :missing => :missing
+    :no_echo => :no_echo
+    :echo(_, _) => WindScale { limit }.swatch(gate.true_speed)
   }
 }
 
@@ -97,5 +141,9 @@ pub fn View.label(self, swatch: Swatch, scale: WindScale) -> Text {
     :toward(level) => "{scale.label(level)} toward"
     :away(level) => "{scale.label(level)} away"
     :mark(mark) => mark.label
+    :speed(shade) => speed_label(shade)
+    :height(shade) => height_label(shade)
+    :hill => "hill"
+    :track => "track and eye"
   }
 }

@@ -1,0 +1,36 @@
+// The map of how the scene is laid out: the storm's track and the hills, over the beam's height.
+import ./palette { Swatch }
+import ./plane { Vector }
+import ./scales { height_swatch }
+import ./scan { Pixel, Scan, map_size, offset_of }
+import ./terrain { ground_km }
+import ./weather { place }
+
+pub fn swatch_at(scan: Scan, x: Pixel, y: Pixel) -> Swatch {
+  claim result is :track | :hill | :missing | :height(_)
+
+  offset = offset_of(scan.site, x, y)
+  at = scan.site.antenna.place + offset
+  if is_on_track(scan, at) { return :track }
+  if ground_km(scan.site.hills, at) > 0.0 { return :hill }
+  if scan.spot(x, y).gate is none { return :missing }
+  height_swatch(scan.site.middle_height(offset.length()))
+}
+
+// The track is a line, with a ring where the storm is now.
+fn is_on_track(scan: Scan, at: Vector) -> Bool {
+  pixel_km = 2.0 * scan.site.radar.range_km / F64(map_size)
+  from_center = (at - scan.weather.center).length() / pixel_km
+  if from_center < 10.0 { return from_center > 7.0 }
+
+  track = scan.weather.storm.track
+  any leg in 1..track.size {
+    distance_to_leg(at, place(track[leg - 1]), place(track[leg])) < pixel_km
+  }
+}
+
+fn distance_to_leg(at: Vector, from: Vector, to: Vector) -> F64 {
+  direction = (to - from).normalize_or_zero()
+  along = (at - from).dot(direction).clamp(0.0, (to - from).length())
+  (at - from - direction * along).length()
+}

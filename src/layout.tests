@@ -1,0 +1,19 @@
+import ./plane { vector }
+import ./samples { landfall, scan_of }
+
+// Each pixel is 1 km, and the radar is at (300, 300).
+test "the track, the hills and the beam's height are where the scene puts them" {
+  scan = scan_of(landfall())
+  expect swatch_at(scan, 395 + 8, 370) == :track
+  expect swatch_at(scan, 365, 352) == :track
+  expect swatch_at(scan, 230, 270) == :hill
+  expect swatch_at(scan, 0, 0) == :missing
+
+  // At 0.9 degrees, the beam is 0.3 km up at 15 km, and 5.5 km up at 200 km.
+  expect swatch_at(scan, 285, 300) == :height(0)
+  expect swatch_at(scan, 300, 100) == :height(5)
+}
+
+test "a storm that pauses has a leg with no length" {
+  expect distance_to_leg(vector(3.0, 4.0), vector(0.0, 0.0), vector(0.0, 0.0)) == 5.0
+}
