@@ -1,4 +1,4 @@
-// storm-radar SCENE --out FOLDER [--hour H]
+// storm-radar SCENE --out FOLDER [--hour H] [--format svg|ppm]
 //
 // Scans the scene's storm, and saves the pictures in the folder.
 import cli
@@ -6,30 +6,44 @@ import file_changes
 import io
 import ./beam { Site }
 import ./panel
+import ./picture { Picture }
 import ./ppm
 import ./scan { Scan }
 import ./scene { Hour }
+import ./svg
 import ./weather { Weather }
 
 // Scans an invented hurricane with a simulated radar, and saves the rain and wind displays with an
 // answer that marks where they mislead.
 data Options {
-  scene_file: cli.File,  // a JSON file that describes the storm, the radar and the hills
-  out: cli.File,         // the folder for the pictures, which is made if it's missing
-  hour: Hour?,           // the hour of the track to scan at (default: its first)
+  scene_file: cli.File,   // a JSON file that describes the storm, the radar and the hills
+  out: cli.File,          // the folder for the pictures, which is made if it's missing
+  hour: Hour?,            // the hour of the track to scan at (default: its first)
+  format: Format = :svg,  // the kind of picture file
 }
 
 Options is cli.Cli {
-  scene_file as "SCENE", out as "-o --out FOLDER", hour as "--hour H"
+  scene_file as "SCENE", out as "-o --out FOLDER", hour as "--hour H", format as "--format"
 }
+
+type Format = svg | ppm
 
 data Output { name: Text, bytes: List<u8> }
 
-fn outputs_of(scan: Scan) -> List<Output> {
+fn output_of(name: Str, picture: Picture, format: Format) -> Output {
+  bytes = match format {
+    :svg => svg.encode(picture)
+    :ppm => ppm.encode(picture)
+  }
+
+  Output { name: "{name}.{format.name}", bytes }
+}
+
+fn outputs_of(scan: Scan, format: Format) -> List<Output> {
   [
-    Output { name: "rain.ppm", bytes: ppm.encode(panel.draw(:rain, scan)) },
-    Output { name: "wind.ppm", bytes: ppm.encode(panel.draw(:wind, scan)) },
-    Output { name: "answer.ppm", bytes: ppm.encode(panel.draw_answer(scan)) },
+    output_of("rain", panel.draw(:rain, scan), format),
+    output_of("wind", panel.draw(:wind, scan), format),
+    output_of("answer", panel.draw_answer(scan), format),
   ]
 }
 
@@ -61,7 +75,7 @@ fn main() -> u8 {
     return io.report(2, "storm-radar: --hour must be on the track, from {track[0].hour} to {last}")
   }
 
-  outputs = outputs_of(Scan(Site(subject.radar, subject.hills), weather))
+  outputs = outputs_of(Scan(Site(subject.radar, subject.hills), weather), options.format)
   save(options.out.path(), outputs) catch e { return io.report(3, "storm-radar: {e}") }
 
   0

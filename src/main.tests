@@ -6,11 +6,12 @@ fn with_scene(source: Str, commands: fn()) {
   scenarios.run(main, autostart: false, files: [("scene.json", source)], commands)
 }
 
-test "the pictures are saved in a new folder" with scenarios {
+test "the pictures are saved in a new folder, as SVG unless PPM is asked for" with scenarios {
+  (option, extension, start) = each(("", "svg", "<svg "), (" --format ppm", "ppm", "P6\n"))
   with_scene(landfall_source, () => {
-    expect run_command("scene.json --out a/b") == CommandResult {}
+    expect run_command("scene.json --out a/b{option}") == CommandResult {}
     for name in ["rain", "wind", "answer"] {
-      expect read_file_bytes("a/b/{name}.ppm") is some(bytes) and bytes.starts_with("P6\n")
+      expect read_file_bytes("a/b/{name}.{extension}") is some(bytes) and bytes.starts_with(start)
     }
   })
 }
