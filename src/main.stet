@@ -2,6 +2,7 @@
 //
 // Scans the scene's storm, and saves the pictures in the folder.
 import cli
+import error
 import file_changes
 import io
 import ./beam { Site }
@@ -48,8 +49,12 @@ fn outputs_of(scan: Scan, format: Format) -> List<Output> {
 }
 
 // Every file is written before any takes its name, so a full disk doesn't leave a mixed set.
-fn save(path: Path, outputs: [Output]) {
+fn save(path: Path, outputs: [Output], scene_file: Path) {
   folder = io.Folder.open_or_create(path)
+  if outputs.any(output => io.is_same_file("{path}/{output.name}", scene_file)) {
+    fail error.other("a picture would replace the scene file")
+  }
+
   file_changes.save_many(batch => {
     for output in outputs {
       batch.stage(
@@ -76,7 +81,9 @@ fn main() -> u8 {
   }
 
   outputs = outputs_of(Scan(Site(subject.radar, subject.hills), weather), options.format)
-  save(options.out.path(), outputs) catch e { return io.report(3, "storm-radar: {e}") }
+  save(options.out.path(), outputs, options.scene_file.path()) catch e {
+    return io.report(3, "storm-radar: {e}")
+  }
 
   0
 }

@@ -1,5 +1,7 @@
 // These tests run the real main on a simulated machine.
-import server/scenarios { CommandResult, read_file_bytes, run_command }
+import server/scenarios {
+  CommandResult, read_file, read_file_bytes, run_command, set_disk_fault, write_file,
+}
 import ./samples { landfall_source }
 
 fn with_scene(source: Str, commands: fn()) {
@@ -44,5 +46,28 @@ test "a missing scene is reported" with scenarios {
   with_scene(landfall_source, () => {
     expect run_command("x --out a")
       == CommandResult { exit_code: 2, stderr: "storm-radar: \"x\": no such file or folder\n" }
+  })
+}
+
+test "a picture never replaces the scene" with scenarios {
+  with_scene(landfall_source, () => {
+    write_file("wind.svg", landfall_source)
+    expect run_command("wind.svg --out .") == CommandResult {
+      exit_code: 3,
+      stderr: "storm-radar: a picture would replace the scene file\n",
+    }
+
+    expect read_file("wind.svg") == landfall_source and read_file("rain.svg") is none
+  })
+}
+
+test "a full disk is reported, and leaves the old pictures" with scenarios {
+  with_scene(landfall_source, () => {
+    names = ["rain.svg", "wind.svg", "answer.svg"]
+    for name in names { write_file(name, "old") }
+    set_disk_fault(:full)
+    expect run_command("scene.json --out .").exit_code == 3
+    set_disk_fault(:ok)
+    for name in names { expect read_file(name) == "old" }
   })
 }
