@@ -20,3 +20,23 @@
    limit, and it marks every such reading.
 4. The answer marks every misleading area: where it leaves a place unmarked, I can trust the display.
 5. The same scene and hour always give the same pictures, so I can make a lost answer again.
+
+## Other rules that a user would notice
+- Rain and speeds, including the wind limit, are rounded to tenths before they're compared. A speed
+  that equals the limit isn't wrapped.
+- An echo under 10 dBZ is "no echo", and gives no wind. A reading of up to 2 m/s is "calm".
+- A place gets one mark for rain and one for wind. Wrapping comes before any other fault of a wind
+  reading. Otherwise the mark names the cause that adds most to the error.
+- A crosswind is marked only where the display reads calm. Elsewhere the wind display is judged as
+  what it says it is, the speed along the beam.
+- The answer's maps of the true rain and the true ground wind aren't displays, so they show the
+  weather behind hills and out of range too.
+- Range rings and the radar's cross may cover a reading, but never missing data or the mark of a
+  misleading area. They, the lettering and the page are all in the legend.
+- A sweep is 720 rays of 400 gates, on a map of 600 pixels. Range is measured along the ground.
+- Hills don't change the weather or send back echoes. The sea blocks nothing: a part of the beam that
+  dips to it skims along it.
+- The storm moves in straight lines between its track's points, and keeps its shape.
+- An unknown name in a scene is refused.
+- A run replaces the pictures of the same format in its folder, but never the scene file. A kill in
+  the middle of saving, or two runs into one folder at once, can leave pictures from different runs.
