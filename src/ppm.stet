@@ -11,10 +11,7 @@ fn raster(picture: Picture) -> List<u8> {
   claim every at, pixel in picture.pixels { color_at(result, at) == pixel.color() }
 
   var bytes = List<u8>()
-  for done, pixel in picture.pixels {
-    invariant bytes.size == 3 * done
-    invariant every at in 0..done { color_at(bytes, at) == picture.pixels[at].color() }
-
+  for pixel in picture.pixels {
     color = pixel.color()
     bytes.push(u8(color / 0x10000))
     bytes.push(u8(color / 0x100 % 0x100))

@@ -43,11 +43,7 @@ pub fn WindScale.swatch(self, speed: Tenths) -> Swatch {
   if speed.abs() <= calm_speed { return :calm }
 
   var level: WindLevel = 0
-  while level < 9 and speed.abs() > @edge(level + 1) {
-    invariant speed.abs() > @edge(level)
-
-    level += 1
-  }
+  while level < 9 and speed.abs() > @edge(level + 1) { level += 1 }
 
   if speed < 0 { :toward(level) } else { :away(level) }
 }

@@ -20,9 +20,7 @@ pub table View | title: Str {
 fn rain_levels() -> List<Swatch> {
   claim every level: RainLevel { result.has(:rain(level)) }
 
-  levels = List<Swatch>.filled_by(12, at => :rain(11 - at))
-  prove every level: RainLevel { levels[11 - level] == :rain(level) }
-  levels
+  List<Swatch>.filled_by(12, at => :rain(11 - at))
 }
 
 fn wind_levels(count: Int) -> List<Swatch> {
@@ -43,17 +41,13 @@ fn wind_levels(count: Int) -> List<Swatch> {
 fn height_shades() -> List<Swatch> {
   claim every shade: Shade { result.has(:height(shade)) }
 
-  shades = List<Swatch>.filled_by(10, at => :height(9 - at))
-  prove every shade: Shade { shades[9 - shade] == :height(shade) }
-  shades
+  List<Swatch>.filled_by(10, at => :height(9 - at))
 }
 
 fn speed_shades() -> List<Swatch> {
   claim every shade: Shade { result.has(:speed(shade)) }
 
-  shades = List<Swatch>.filled_by(10, at => :speed(9 - at))
-  prove every shade: Shade { shades[9 - shade] == :speed(shade) }
-  shades
+  List<Swatch>.filled_by(10, at => :speed(9 - at))
 }
 
 const rain_marks: List<Mark> = [:weakened, :too_high, :too_wide, :partly_blocked]
