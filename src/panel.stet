@@ -20,6 +20,11 @@ pub fn draw(view: View, scan: Scan) -> Picture {
   claim result.width == page_width and result.height == page_height
   claim result.legend == view.legend()
 
+  // Each pixel of the map has the color of its own spot, unless a ring or the cross covers it.
+  claim every x: Pixel {
+    every y: Pixel { is_drawn_right(view, on_map(result, x, y), scan, x, y) }
+  }
+
   // A display shows missing data just where the beam is blocked or doesn't reach.
   claim if view is :rain | :wind {
     every x: Pixel {
@@ -58,6 +63,10 @@ pub fn draw(view: View, scan: Scan) -> Picture {
 
 spec fn on_map(page: Picture, x: Int, y: Int) -> Swatch {
   page.pixels[(map_top + y) * page_width + map_left + x]
+}
+
+spec fn is_drawn_right(view: View, pixel: Swatch, scan: Scan, x: Pixel, y: Pixel) -> Bool {
+  view.is_right(pixel, scan, x, y) or (pixel == :guide and is_guide(scan, x, y))
 }
 
 spec fn shows(pixel: Swatch, mark: Mark) -> Bool {

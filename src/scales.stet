@@ -6,7 +6,18 @@ import ./reading { Limit, weakest_echo }
 // Each rain color covers 5 dBZ, and the last has no top.
 const rain_step = 50
 
+// What the legend says that a rain color means.
+pub spec fn is_rain_color(swatch: Swatch, dbz: Int) -> Bool {
+  match swatch {
+    :no_echo => dbz < 100
+    :rain(level) => 100 + 50 * level <= dbz and (level == 11 or dbz < 150 + 50 * level)
+    else => false
+  }
+}
+
 pub fn rain_swatch(dbz: Tenths) -> Swatch {
+  claim is_rain_color(result, dbz)
+
   if dbz < weakest_echo { :no_echo } else { :rain(min((dbz - weakest_echo) / rain_step, 11)) }
 }
 
@@ -31,7 +42,24 @@ fn WindScale.edge(self, level: Int) -> Int {
   calm_speed + ((@limit - calm_speed) * level + 15) / 30 * 5
 }
 
+// What the legend says that a wind color means. Its labels are written from the same edges.
+pub spec fn is_wind_color(swatch: Swatch, speed: Int, limit: Limit) -> Bool {
+  match swatch {
+    :calm => speed.abs() <= 20
+    :toward(level) => is_within(level, -speed, limit)
+    :away(level) => is_within(level, speed, limit)
+    else => false
+  }
+}
+
+spec fn is_within(level: WindLevel, speed: Int, limit: Limit) -> Bool {
+  scale = WindScale { limit }
+  scale.edge(level) < speed and (level == 9 or speed <= scale.edge(level + 1))
+}
+
 pub fn WindScale.swatch(self, speed: Tenths) -> Swatch {
+  claim is_wind_color(result, speed, @limit)
+
   // The colors past the first six are for speeds past the limit, and no others.
   claim match result {
     :calm => speed.abs() <= 20
@@ -53,8 +81,19 @@ pub fn WindScale.label(self, level: WindLevel) -> Text {
   if level == 9 { "over {low}" } else { "{low}-{shown(@edge(level + 1))}" }
 }
 
+// What the legend says that a color of the ground wind means.
+pub spec fn is_speed_color(swatch: Swatch, speed: Int) -> Bool {
+  swatch is :speed(shade)
+    and 100 * shade <= speed.abs()
+    and (shade == 9 or speed.abs() < 100 * shade + 100)
+}
+
 // The whole wind at the ground, in steps of 10 m/s.
-pub fn speed_swatch(speed: Tenths) -> Swatch { :speed(min(speed.abs() / 100, 9)) }
+pub fn speed_swatch(speed: Tenths) -> Swatch {
+  claim is_speed_color(result, speed)
+
+  :speed(min(speed.abs() / 100, 9))
+}
 
 pub fn speed_label(shade: Shade) -> Text { shade_label(shade, 10) }
 

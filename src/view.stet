@@ -2,8 +2,11 @@
 import ./answer { rain_mark, wind_mark }
 import ./layout
 import ./palette { Mark, RainLevel, Shade, Swatch }
-import ./reading { Limit, read_gate }
-import ./scales { WindScale, height_label, rain_label, rain_swatch, speed_label, speed_swatch }
+import ./reading { Limit, is_blocked, read_gate, wrap }
+import ./scales {
+  WindScale, height_label, is_rain_color, is_speed_color, is_wind_color, rain_label, rain_swatch,
+  speed_label, speed_swatch,
+}
 import ./scan { Pixel, Scan, Spot }
 
 pub table View | title: Str {
@@ -75,8 +78,30 @@ pub fn View.legend(self) -> List<Swatch> {
   own + [:guide, :ink, :paper]
 }
 
+// Whether a swatch says what this view's title promises about a pixel's spot.
+pub spec fn View.is_right(self, swatch: Swatch, scan: Scan, x: Pixel, y: Pixel) -> Bool {
+  spot = scan.spot(x, y)
+  limit = scan.limit
+  match self {
+    :rain_marks => swatch == :mark(rain_mark(spot))
+    :wind_marks => swatch == :mark(wind_mark(spot, limit))
+    :true_rain => is_rain_color(swatch, spot.truth.dbz)
+    :ground_wind => is_speed_color(swatch, spot.truth.speed)
+    :layout => swatch is :track | :hill | :missing | :height(_)
+    :rain | :wind | :unwrapped => match spot.gate {
+      none => swatch == :missing
+      some(gate) if is_blocked(gate) => swatch == :missing
+      some(gate) if gate.echo.received < 100 => swatch == :no_echo
+      some(gate) if self == :rain => is_rain_color(swatch, gate.echo.received)
+      some(gate) if self == :wind => is_wind_color(swatch, wrap(gate.true_speed, limit), limit)
+      some(gate) => is_wind_color(swatch, gate.true_speed, limit)
+    }
+  }
+}
+
 pub fn View.swatch(self, scan: Scan, x: Pixel, y: Pixel) -> Swatch {
   claim @legend().has(result)
+  claim @is_right(result, scan, x, y)
 
   spot = scan.spot(x, y)
   match self {
