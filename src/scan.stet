@@ -12,7 +12,7 @@ pub const map_size = 600
 pub type Pixel = Int where 0 <= it < map_size
 
 // The weather at the ground. `along` is the part of the wind that blows away from the radar.
-pub data Truth { dbz: Tenths, along: Tenths, speed: Tenths }
+pub data Truth { dbz: Tenths, along: Tenths, speed: Tenths } where speed >= 0
 
 // One pixel of the map. Its gate is none if it's out of range.
 pub data Spot { gate: Gate?, truth: Truth }

@@ -116,6 +116,41 @@ pub fn View.swatch(self, scan: Scan, x: Pixel, y: Pixel) -> Swatch {
   }
 }
 
+// An instructor lays the rain display beside the true rain. Where the answer says to trust it,
+// their colors are at most one apart, and where it names an illusion, the display really has one.
+pub proof fn rain_marks_match_the_maps(scan: Scan, x: Pixel, y: Pixel) {
+  spec shown = View.rain.swatch(scan, x, y)
+  spec truth = View.true_rain.swatch(scan, x, y)
+  spec marked = View.rain_marks.swatch(scan, x, y)
+
+  claim (shown == :missing) == (marked is :mark(:blocked | :out_of_range))
+  claim if marked == :mark(:trustworthy) { (rain_rank(shown) - rain_rank(truth)).abs() <= 1 }
+
+  // The heaviest color has no top, so it can hide an error.
+  claim if marked != :mark(:trustworthy) { shown != truth or truth == :rain(11) }
+}
+
+spec fn rain_rank(swatch: Swatch) -> Int {
+  if swatch is :rain(level) { level } else { -1 }
+}
+
+// The wind display differs from the true speed along the beam just where the answer says "wrapped",
+// which is just where that speed has a color from beyond the limit.
+pub proof fn wind_marks_match_the_maps(scan: Scan, x: Pixel, y: Pixel) {
+  spec shown = View.wind.swatch(scan, x, y)
+  spec truth = View.unwrapped.swatch(scan, x, y)
+  spec marked = View.wind_marks.swatch(scan, x, y)
+
+  claim (shown == :missing) == (marked is :mark(:blocked | :out_of_range))
+  claim (marked == :mark(:wrapped)) == (shown != truth)
+  claim (marked == :mark(:wrapped)) == (truth is :toward(level) | :away(level) and level >= 6)
+
+  // Nobody is told to trust a calm where the wind at the ground is 10 m/s or more.
+  claim if shown == :calm and marked == :mark(:trustworthy) {
+    View.ground_wind.swatch(scan, x, y) is :speed(0)
+  }
+}
+
 fn rain_display(spot: Spot, limit: Limit) -> Swatch {
   claim View.rain.legend().has(result)
 
