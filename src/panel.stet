@@ -10,6 +10,14 @@ import ./view { View }
 
 // Three rows of two maps: the marks, the truth to set beside the displays, and what lies behind it.
 pub fn draw_answer(scan: Scan) -> Picture {
+  claim result.width == 2 * page_width and result.height == 3 * page_height
+  claim result.holds(draw(:rain_marks, scan), 0, 0)
+  claim result.holds(draw(:wind_marks, scan), page_width, 0)
+  claim result.holds(draw(:true_rain, scan), 0, page_height)
+  claim result.holds(draw(:unwrapped, scan), page_width, page_height)
+  claim result.holds(draw(:layout, scan), 0, 2 * page_height)
+  claim result.holds(draw(:ground_wind, scan), page_width, 2 * page_height)
+
   marks = draw(:rain_marks, scan).beside(draw(:wind_marks, scan))
   truth = draw(:true_rain, scan).beside(draw(:unwrapped, scan))
   setting = draw(:layout, scan).beside(draw(:ground_wind, scan))

@@ -26,8 +26,24 @@ pub fn Picture.new(
   Picture { width, height, legend, pixels }
 }
 
+// Whether `part` appears whole in this picture, with its top left corner at (left, top).
+pub spec fn Picture.holds(self, part: Picture, left: Int, top: Int) -> Bool {
+  0 <= left
+    and left + part.width <= @width
+    and 0 <= top
+    and top + part.height <= @height
+    and every y in 0..part.height {
+      every x in 0..part.width { @at(left + x, top + y) == part.at(x, y) }
+    }
+}
+
+pub spec fn Picture.at(self, x: Int, y: Int) -> Swatch { @pixels.get(y * @width + x) else :paper }
+
 pub fn Picture.beside(self, right: Picture) -> Picture {
   require @height == right.height
+
+  claim result.width == @width + right.width and result.height == @height
+  claim result.holds(self, 0, 0) and result.holds(right, @width, 0)
 
   width = @width + right.width
   pixels = List<Swatch>.filled_by(width * @height, at => {
@@ -41,6 +57,9 @@ pub fn Picture.beside(self, right: Picture) -> Picture {
 
 pub fn Picture.above(self, below: Picture) -> Picture {
   require @width == below.width
+
+  claim result.width == @width and result.height == @height + below.height
+  claim result.holds(self, 0, 0) and result.holds(below, 0, @height)
 
   Picture {
     width: @width,
