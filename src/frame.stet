@@ -92,3 +92,14 @@ test "any radar's caption and axes fit on the page" (hour: scene.Hour, radar: Ra
   page.write(caption(hour, radar), map_left, 52)
   draw_axes(edit page, radar.range_km)
 }
+
+test "every legend fits on the page, whatever the limit" {
+  view = each(View.all)
+  legend = view.legend()
+  expect map_top + 23 * legend.size <= page_height
+  for limit in 50..=2500 {
+    for swatch in legend {
+      expect legend_left + 42 + text_width(view.label(swatch, WindScale { limit })) <= page_width
+    }
+  }
+}
