@@ -152,6 +152,10 @@ fn Blend.loss_per_km(self) -> F64 {
 }
 
 fn Blend.gate(self, loss_db: F64) -> Gate {
+  // Rounding never passes a hidden line off as clear, or moves the halfway point.
+  claim (result.hidden == 0) == (@clear_share >= total_share)
+  claim (result.hidden > 50) == (2 * @clear_share < total_share)
+
   shaded = to_dbz(@clear_power)
   Gate {
     hidden: (100 * (total_share - @clear_share)).ceil_div(total_share),

@@ -1,4 +1,4 @@
-import ./samples { landfall, ring_storm }
+import ./samples { even_wind_storm, landfall, ring_storm }
 import ./scene { Storm }
 
 // The ray due east. With a range of 200 km, each gate is half a km long.
@@ -67,6 +67,32 @@ test "a high hill hides the whole beam, and a low one a part" {
   wall = east_ray(ring_storm(80.0, 0.0), usual, [Hill { ..high, height_m: 160.0 }])[100]
   expect wall.hidden == 25
   expect 12 <= wall.echo.risen - wall.echo.shaded <= 13
+}
+
+test "a tilted beam reads less of a level wind" {
+  (elevation_deg, expected) = each((0.0, 300), (20.0, 282), (45.0, 212))
+  gates = east_ray(even_wind_storm(), Radar { ..usual, elevation_deg })
+  expect gates.all(gate => gate.true_speed == expected and gate.widened_speed == 300)
+}
+
+test "a hill that hides part of the beam dims the echo, but doesn't slow the wind" {
+  (height_m, hidden) = each((160.0, 25), (240.0, 59), (330.0, 88))
+  hill = Hill { east_km: 20.0, north_km: 0.0, height_m, radius_km: 3.0 }
+  behind = east_ray(even_wind_storm(), usual, [hill])[50..]
+  expect behind.all(gate => gate.hidden == hidden and gate.echo.shaded < gate.echo.risen)
+  expect behind.all(gate => gate.true_speed == 300)
+}
+
+test "ice doesn't weaken the beam" {
+  // Each gate is 25 m long, so this beam leaves the rain at gate 190, and the wall goes on above.
+  steep = Radar { elevation_deg: 45.0, beam_width_deg: 0.1, range_km: 10.0, wavelength: :x }
+  gates = east_ray(ring_storm(5.0, 30.0), steep)
+  lost = gates.map(gate => gate.echo.shaded - gate.echo.received)
+  expect lost[100] + 100 < lost[189]
+  expect gates[200].echo.shaded > 430
+
+  // Both echoes were rounded to tenths.
+  expect lost[200..].all(later => (later - lost[192]).abs() <= 1)
 }
 
 test "any radar among any hills makes a whole ray, and only loses echo along the way" (

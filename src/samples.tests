@@ -2,7 +2,7 @@
 import ./beam { Echo, Gate, Site, Tenths }
 import ./scan { Scan }
 import ./weather { Weather }
-import ./scene { Eye, Scene, Storm, TrackPoint, Winds }
+import ./scene { Eye, Scene, Shield, Storm, TrackPoint, Winds }
 
 pub const landfall_source: Str = embed "../examples/landfall.json"
 const pinhole_source: Str = embed "../examples/pinhole.json"
@@ -36,5 +36,19 @@ pub fn steady_gate(dbz: Tenths, speed: Tenths) -> Gate {
     echo: Echo { widened: dbz, risen: dbz, shaded: dbz, received: dbz },
     widened_speed: speed,
     true_speed: speed,
+  }
+}
+
+// Rain everywhere near the origin, in a wind that's 30 m/s toward the east and 40 toward the north
+// at every place and height. The storm has no swirl, so that wind is just its own motion.
+pub fn even_wind_storm() -> Storm {
+  Storm {
+    eye: Eye { radius_km: 1.0, wall_width_km: 1.0, wall_dbz: 40.0 },
+    shield: Shield { radius_km: 1000.0, dbz: 45.0 },
+    winds: Winds { max_mps: 0.0 },
+    track: [
+      TrackPoint { hour: 0.0, east_km: -50.0, north_km: -50.0 },
+      TrackPoint { hour: 1.0, east_km: 58.0, north_km: 94.0 },
+    ],
   }
 }
