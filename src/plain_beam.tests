@@ -1,0 +1,158 @@
+// A slow, plain beam to compare the real one with. It lists every line of a gate, and then takes
+// each average from its definition. It shares only the weather and the skyline, which have their
+// own tests.
+import ./beam { Site }
+import ./plane { vector }
+import ./samples { landfall }
+import ./scene { Hill, Radar, Storm, Wavelength }
+import ./weather { Weather }
+
+// What one line meets at one gate. Rain is in mm^6 per m^3, and not in dBZ.
+data Sample {
+  weight: F64,
+  is_clear: Bool,
+  ground_rain: F64,
+  ground_speed: F64,
+  rain: F64,
+  speed: F64,
+  loss_per_km: F64,
+}
+
+// A Gaussian beam's two-way power at this many widths from its middle, in whole percent.
+fn power_at(widths: F64) -> F64 { (100.0 * F64.pow(0.5, 8.0 * widths * widths)).round() }
+
+fn rain_of(dbz: F64) -> F64 { F64.pow(10.0, dbz / 10.0) }
+
+fn loss_in(rain: F64, wavelength: Wavelength) -> F64 {
+  mm_per_hour = (rain / 250.0).pow(1.0 / 1.2)
+  match wavelength {
+    :s => 0.000343 * mm_per_hour.pow(0.97)
+    :c => 0.0018 * mm_per_hour.pow(1.05)
+    :x => 0.01 * mm_per_hour.pow(1.21)
+  }
+}
+
+// The 45 samples of each of a ray's gates.
+fn samples_along(site: Site, weather: Weather, bearing_deg: F64) -> List<List<Sample>> {
+  radar = site.radar
+  gate_km = radar.range_km / 400.0
+  var gates = List.filled(400, List<Sample>())
+  for right in -2..=2 {
+    // This rounds as the real beam's bearing does. Its last bit can decide which gate a point of a
+    // hill falls in, and so where the shadow begins.
+    bearing = bearing_deg.to_radians() + (radar.beam_width_deg * F64(right) / 4.0).to_radians()
+    toward = vector(bearing.sin(), bearing.cos())
+    skyline = site.antenna.skyline(site.hills, toward, gate_km, 400)
+    for gate, edit samples in gates {
+      km = gate_km * (F64(gate) + 0.5)
+      column = weather.column(vector(radar.east_km, radar.north_km) + toward * km)
+      for up in -4..=4 {
+        slope = (radar.elevation_deg + radar.beam_width_deg * F64(up) / 8.0).to_radians().tan()
+        height_km = max(site.antenna.height_km + slope * km + km * km * 3.0 / (8.0 * 6371.0), 0.0)
+        rain = rain_of(column.dbz(height_km))
+        samples.push(Sample {
+          weight: power_at(F64(right) / 4.0) * power_at(F64(up) / 8.0),
+          is_clear: slope > skyline[gate],
+          ground_rain: rain_of(column.ground_dbz),
+          ground_speed: column.wind(0.0).dot(toward),
+          rain,
+          speed: column.wind(height_km).dot(toward) * radar.elevation_deg.to_radians().cos(),
+          loss_per_km: if height_km < 4.8 { loss_in(rain, radar.wavelength) } else { 0.0 },
+        })
+      }
+    }
+  }
+
+  gates
+}
+
+// This is 0 if there are no samples.
+fn average(samples: [Sample], value: fn(Sample) -> F64, weight: fn(Sample) -> F64) -> F64 {
+  var total = 0.0, total_weight = 0.0
+  for sample in samples {
+    total += value(sample) * weight(sample)
+    total_weight += weight(sample)
+  }
+
+  if samples.is_empty() { 0.0 } else { total / total_weight }
+}
+
+fn over_beam(samples: [Sample], value: fn(Sample) -> F64) -> F64 {
+  average(samples, value, sample => sample.weight)
+}
+
+fn dbz_of(rain: F64) -> F64 { max(10.0 * rain.log10(), -30.0) }
+
+fn rounds_to(exact: F64, tenths: Int) -> Bool { (exact * 10.0 - F64(tenths)).abs() <= 0.500001 }
+
+fn compare_ray(site: Site, weather: Weather, bearing_deg: F64) {
+  gates = site.ray(weather, bearing_deg.to_radians())
+  slant_km = site.radar.range_km / 400.0 / site.radar.elevation_deg.to_radians().cos()
+  var one_way_db = 0.0
+  for at, samples in samples_along(site, weather, bearing_deg) {
+    gate = gates[at]
+    clear = samples.filter(line => line.is_clear)
+    hidden = over_beam(samples, line => if line.is_clear { 0.0 } else { 100.0 })
+    expect F64(gate.hidden) == hidden.ceil()
+
+    shaded = dbz_of(over_beam(samples, line => if line.is_clear { line.rain } else { 0.0 }))
+    expect rounds_to(dbz_of(over_beam(samples, line => line.ground_rain)), gate.echo.widened)
+    expect rounds_to(dbz_of(over_beam(samples, line => line.rain)), gate.echo.risen)
+    expect rounds_to(shaded, gate.echo.shaded)
+
+    gate_db = over_beam(clear, line => line.loss_per_km) * slant_km
+    expect rounds_to(max(shaded - 2.0 * (one_way_db + gate_db / 2.0), -30.0), gate.echo.received)
+    one_way_db += gate_db
+
+    widened = average(samples, line => line.ground_speed, line => line.weight * line.ground_rain)
+    aloft = average(clear, line => line.speed, line => line.weight * line.rain)
+    expect rounds_to(widened, gate.widened_speed)
+    expect rounds_to(aloft, gate.true_speed)
+  }
+}
+
+fn weather_of(storm: Storm) -> Weather {
+  Weather.at_hour(storm, 0.0) else panic("starts at hour 0")
+}
+
+test "the example's rays agree with the plain beam" {
+  // Through the eye, behind each hill, and past the flank of one.
+  bearing_deg = each(126.0, 56.0, 190.0, 293.0, 65.0)
+  subject = landfall()
+  compare_ray(Site(subject.radar, subject.hills), weather_of(subject.storm), bearing_deg)
+}
+
+type Near = Int where -100 <= it <= 100
+type Degrees = Int where 0 <= it < 360
+type Small = Int where 1 <= it <= 30
+
+// Places that are drawn freely seldom meet, so this stands the radar in the storm, and puts a hill
+// in the ray's way, with its top somewhere near the beam.
+test "any radar's ray agrees with the plain beam" (
+  drawn: Radar,
+  place: (Near, Near),
+  degrees: Degrees,
+  hill_km: Small,
+  hill_top: Near,
+) {
+  storm = landfall().storm
+  radar = Radar {
+    ..drawn,
+    east_km: storm.track[0].east_km + F64(place.0),
+    north_km: storm.track[0].north_km + F64(place.1),
+  }
+
+  bearing = F64(degrees).to_radians()
+  top_deg = radar.elevation_deg + radar.beam_width_deg * F64(hill_top) / 150.0
+  hill = Hill {
+    east_km: radar.east_km + F64(hill_km) * bearing.sin(),
+    north_km: radar.north_km + F64(hill_km) * bearing.cos(),
+    height_m: (radar.tower_m + 1000.0 * F64(hill_km) * top_deg.to_radians().tan()).clamp(
+      0.0,
+      9000.0,
+    ),
+    radius_km: F64(hill_km) / 10.0,
+  }
+
+  compare_ray(Site(radar, [hill]), weather_of(storm), F64(degrees))
+}
