@@ -60,3 +60,69 @@ fn hits_ground(antenna: Antenna, hills: [Hill], slope: F64) -> Bool {
 
   false
 }
+
+type Degrees = Int where 0 <= it < 360
+
+// No line dips further than the edge of the widest level beam, so a skyline below that hides
+// nothing.
+const lowest_slope = F64.to_radians(-5.0).tan()
+
+// This model has its own hills and its own Earth.
+test "the skyline rises where the hills are, from any place and in any direction" (
+  place: (Near, Near),
+  degrees: Degrees,
+  shapes: [(Near, Near, Small, Small); 3],
+) {
+  radar = Radar { east_km: F64(place.0), north_km: F64(place.1) }
+  toward = plane.heading(F64(degrees).to_radians())
+
+  // Each hill is so far ahead and so far to the side, so that most are in the way.
+  hills = shapes.map(((ahead, aside, height, radius)) => Hill {
+    east_km: radar.east_km + F64(ahead) * toward.x + F64(aside) / 4.0 * toward.y,
+    north_km: radar.north_km + F64(ahead) * toward.y - F64(aside) / 4.0 * toward.x,
+    height_m: F64(height) * 50.0,
+    radius_km: F64(radius),
+  })
+
+  // A heading can just touch a hill's foot, which counts either way. So one walk shrinks each foot
+  // by a step, and the other widens it.
+  least = steepest_so_far(radar, hills, toward, -0.01)
+  most = steepest_so_far(radar, hills, toward, 0.01)
+
+  // A stretch is hidden by all that's before it, and by nothing beyond it.
+  for stretch, slope in Antenna.of(radar, hills).skyline(hills, toward, 0.5, 99) {
+    hiding = max(slope, lowest_slope)
+    expect least[max(50 * stretch - 1, 0)] - 0.001 <= hiding <= most[50 * stretch + 51] + 0.001
+  }
+}
+
+// Walks out in steps of 10 m, and keeps the steepest slope at which it has seen a hill.
+fn steepest_so_far(radar: Radar, hills: [Hill], toward: Vector, margin_km: F64) -> List<F64> {
+  antenna_km = (plain_ground(hills, radar.east_km, radar.north_km, 0.0) else 0.0) + 0.03
+  var slopes: List<F64> = [lowest_slope], steepest = lowest_slope
+  for step in 1..=5000 {
+    km = F64(step) / 100.0
+    (east_km, north_km) = (radar.east_km + km * toward.x, radar.north_km + km * toward.y)
+    if plain_ground(hills, east_km, north_km, margin_km) is some(ground) {
+      steepest = max(steepest, (ground - antenna_km) / km - km / (2.0 * 8495.0))
+    }
+
+    slopes.push(steepest)
+  }
+
+  slopes
+}
+
+// This is none at sea.
+fn plain_ground(hills: [Hill], east_km: F64, north_km: F64, margin_km: F64) -> F64? {
+  var highest: F64? = none
+  for hill in hills {
+    km = (east_km - hill.east_km).hypot(north_km - hill.north_km)
+    if km < hill.radius_km + margin_km {
+      dome = (1.0 - min(km / hill.radius_km, 1.0).powi(2)).powi(2)
+      highest = max(highest else 0.0, dome * hill.height_m / 1000.0)
+    }
+  }
+
+  highest
+}
