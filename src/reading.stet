@@ -8,7 +8,11 @@ pub const weakest_echo = 100
 // The fastest wind that the radar can read, in tenths of a m/s.
 pub type Limit = Int where 50 <= it <= 2500
 
-pub fn limit_of(radar: Radar) -> Limit { tenths(radar.wind_limit_mps) }
+pub fn limit_of(radar: Radar) -> Limit {
+  claim (F64(result) - radar.wind_limit_mps * 10.0).abs() <= 0.501
+
+  tenths(radar.wind_limit_mps)
+}
 
 pub type Reading = missing | no_echo | echo(dbz: Tenths, speed: Tenths)
 

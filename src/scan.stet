@@ -21,6 +21,7 @@ pub data Scan { site: Site, weather: Weather, limit: Limit, spots: List<Spot> }
   where spots.size == map_size * map_size
 
 pub fn Scan.new(site: Site, weather: Weather) -> Scan {
+  claim result.limit == limit_of(site.radar)
   claim every x: Pixel {
     every y: Pixel { (result.spot(x, y).gate is none) == is_out_of_range(x, y) }
   }

@@ -1,4 +1,4 @@
-import ./samples { ring_storm, scan_of }
+import ./samples { even_wind_storm, landfall, ring_storm, scan_of, steady_gate }
 import ./scene { Hill, Radar, Scene }
 
 // Each pixel is half a km. The storm is 60 km north of the radar, and the hill is 20 km east.
@@ -23,4 +23,48 @@ test "the map is north up around the radar, wherever that stands" {
   expect scan.spot(345, 300).gate?.hidden == 100 and scan.spot(599, 300).gate?.hidden == 100
   expect scan.spot(0, 300).gate?.hidden == 0
   expect scan.spot(0, 0).gate is none and scan.spot(599, 599).gate is none
+}
+
+test "each pixel shows the gate that its center is in" {
+  // These gates hold their own numbers, in place of rain and wind.
+  rays = List.filled_by(720, ray => List.filled_by(400, gate => steady_gate(gate, ray)))
+  for y in 0..600 {
+    for x in 0..600 {
+      gate = gate_under(rays, x, y) else continue
+      (east, north) = (F64(x) - 299.5, 299.5 - F64(y))
+
+      // A gate is 3/4 of a pixel long, and a ray is half a degree wide.
+      pixels_out = (F64(gate.echo.received) + 0.5) * 0.75
+      degrees = (F64(gate.true_speed) + 0.5) * 0.5
+      expect pixels_out.is_near(east.hypot(north), 0.375001)
+      expect degrees.is_near((450.0 - north.atan2(east).to_degrees()).floor_mod(360.0), 0.250001)
+    }
+  }
+}
+
+test "each ray of a sweep is aimed down the middle of its half degree" {
+  subject = landfall()
+  site = Site(subject.radar, subject.hills)
+  weather = Weather.at_hour(subject.storm, 0.0) else panic("starts at hour 0")
+  rays = site.sweep(weather)
+  expect rays.size == 720
+  for (ray, degrees) in [(0, 0.25), (252, 126.25), (380, 190.25), (719, 359.75)] {
+    expect rays[ray] == site.ray(weather, degrees.to_radians())
+  }
+}
+
+// Each pixel is a third of a km.
+test "the truth is the weather at the ground under a pixel's center" (x: Pixel, y: Pixel) {
+  site = Site(Radar { east_km: -40.0, north_km: 25.0, range_km: 100.0, elevation_deg: 30.0 }, [])
+  (east, north) = ((F64(x) - 299.5) / 3.0, (299.5 - F64(y)) / 3.0)
+  for storm in [even_wind_storm(), landfall().storm] {
+    weather = Weather.at_hour(storm, 0.0) else panic("starts at hour 0")
+    column = weather.column(vector(east - 40.0, north + 25.0))
+    wind = column.swirl + column.drift
+    truth = truth_under(site, weather, x, y)
+    along = (wind.x * east + wind.y * north) / east.hypot(north)
+    expect (F64(truth.dbz) / 10.0).is_near(column.ground_dbz, 0.05001)
+    expect (F64(truth.along) / 10.0).is_near(along, 0.05001)
+    expect (F64(truth.speed) / 10.0).is_near(wind.x.hypot(wind.y), 0.05001)
+  }
 }
