@@ -22,6 +22,13 @@ pub fn rain_mark(spot: Spot) -> Mark {
   claim (result == :out_of_range) == (spot.gate is none)
   claim (result == :blocked) == (spot.gate is some(gate) and is_blocked(gate))
 
+  // A cause is only blamed if it pushes the way that the display is wrong, and no other does more.
+  claim if spot.gate is some(gate) and result is not :trustworthy | :blocked {
+    rain_blame(result, gate, spot.truth) > 0 and every other: Mark {
+      rain_blame(other, gate, spot.truth) <= rain_blame(result, gate, spot.truth)
+    }
+  }
+
   reached = spot.gate else return :out_of_range
   if is_blocked(reached) { return :blocked }
 
@@ -38,6 +45,19 @@ pub fn rain_mark(spot: Spot) -> Mark {
   ])
 }
 
+// How much a cause adds to the size of the rain's error.
+spec fn rain_blame(cause: Mark, gate: Gate, truth: Truth) -> Int {
+  change = match cause {
+    :too_wide => gate.echo.widened - truth.dbz
+    :too_high => gate.echo.risen - gate.echo.widened
+    :partly_blocked => gate.echo.shaded - gate.echo.risen
+    :weakened => gate.echo.received - gate.echo.shaded
+    else => 0
+  }
+
+  if gate.echo.received > truth.dbz { change } else { -change }
+}
+
 pub fn wind_mark(spot: Spot, limit: Limit) -> Mark {
   // A reading is marked as wrapped just when its true speed along the beam exceeds the limit.
   claim (result == :wrapped)
@@ -52,6 +72,23 @@ pub fn wind_mark(spot: Spot, limit: Limit) -> Mark {
       and (shown.abs() > 20 or spot.truth.speed < 70)
   }
 
+  // Nor is a good reading ever marked.
+  claim if read_gate(spot.gate, limit) is :echo(_, shown) {
+    match result {
+      :too_wide | :too_high => (shown - spot.truth.along).abs() >= 50
+      :crosswind => shown.abs() <= 20 and spot.truth.speed >= shown.abs() + 50
+      else => result is :trustworthy | :wrapped
+    }
+  }
+
+  // Of the beam's width and its height, the one that adds more to the error is blamed.
+  claim if spot.gate is some(gate) and result is :too_wide | :too_high {
+    by_width = (gate.widened_speed - spot.truth.along).abs()
+    by_height = (gate.true_speed - gate.widened_speed).abs()
+    if result == :too_wide { by_width >= by_height } else { by_height >= by_width }
+  }
+
+  claim (result == :unseen) == (read_gate(spot.gate, limit) is :no_echo)
   claim (result == :out_of_range) == (spot.gate is none)
   claim (result == :blocked) == (spot.gate is some(gate) and is_blocked(gate))
 
