@@ -10,7 +10,7 @@ import ./panel
 import ./picture { Picture }
 import ./ppm
 import ./scan { Scan }
-import ./scene { Hour }
+import ./scene { Hour, Scene }
 import ./svg
 import ./weather { Weather }
 
@@ -40,7 +40,10 @@ fn output_of(name: Str, picture: Picture, format: Format) -> Output {
   Output { name: "{name}.{format.name}", bytes }
 }
 
-fn outputs_of(scan: Scan, format: Format) -> List<Output> {
+// Returns none if the track doesn't cover that hour. No port may be used, so neither the clock nor
+// a random number can keep a lost answer from being made again.
+fn outputs_of(subject: Scene, hour: Hour, format: Format) -> List<Output>? uses nothing {
+  scan = Scan(Site(subject.radar, subject.hills), try Weather.at_hour(subject.storm, hour))
   [
     output_of("rain", panel.draw(:rain, scan), format),
     output_of("wind", panel.draw(:wind, scan), format),
@@ -75,12 +78,11 @@ fn main() -> u8 {
   }
 
   track = subject.storm.track
-  weather = Weather.at_hour(subject.storm, options.hour else track[0].hour) else {
+  outputs = outputs_of(subject, options.hour else track[0].hour, options.format) else {
     last = track[track.size - 1].hour
     return io.report(2, "storm-radar: --hour must be on the track, from {track[0].hour} to {last}")
   }
 
-  outputs = outputs_of(Scan(Site(subject.radar, subject.hills), weather), options.format)
   save(options.out.path(), outputs, options.scene_file.path()) catch e {
     return io.report(3, "storm-radar: {e}")
   }

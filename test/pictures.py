@@ -9,6 +9,7 @@ import math
 import os
 import re
 import subprocess
+from contextlib import contextmanager
 from pathlib import Path
 from xml.etree import ElementTree
 
@@ -20,6 +21,18 @@ PAPER = b"\xff\xff\xff"
 def scan(scene, folder, kind="ppm"):
     Path("scene.json").write_text(json.dumps(scene))
     subprocess.run([os.environ["PROGRAM"], "scene.json", "-o", folder, "--format", kind], check=True)
+
+
+@contextmanager
+def one_core():
+    """Keeps programs to one core, on the systems that can."""
+    if not hasattr(os, "sched_getaffinity"):
+        yield
+        return
+    cores = os.sched_getaffinity(0)
+    os.sched_setaffinity(0, {min(cores)})
+    yield
+    os.sched_setaffinity(0, cores)
 
 
 def read_ppm(path):
@@ -59,8 +72,13 @@ def places(range_km):
 
 def check_colors_and_repeats():
     scene = json.loads((EXAMPLES / "landfall.json").read_text())
-    for folder, kind in [("first", "ppm"), ("again", "ppm"), ("first", "svg")]:
-        scan(scene, folder, kind)
+    for kind in ["ppm", "svg"]:
+        scan(scene, "first", kind)
+
+    # The repeat has just one core, and replaces another scene's pictures.
+    scan(json.loads((EXAMPLES / "pinhole.json").read_text()), "again")
+    with one_core():
+        scan(scene, "again")
     for name in ["rain", "wind", "answer"]:
         rows = read_ppm(f"first/{name}.ppm")
         assert rows == read_svg(f"first/{name}.svg"), f"{name}: the two formats differ"
