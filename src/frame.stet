@@ -59,7 +59,8 @@ fn draw_axes(edit page: Picture, range_km: F64) {
     km = tick * step
     if F64(km.abs()) > range_km { continue }
 
-    along = ((F64(km) / range_km + 1.0) * F64(map_size / 2)).to_int() else panic("it's on the map")
+    exact = (F64(km) / range_km + 1.0) * F64(map_size / 2)
+    along = exact.round().to_int() else panic("it's on the map")
     x = map_left + along
     y = map_bottom - along
     page.fill(Rectangle { left: x - 1, top: map_bottom, width: 2, height: 6 }, :ink)

@@ -4,23 +4,14 @@
 It shares nothing with the program: colors are read from the legends as they're drawn, and the
 geometry and the wind are worked out again here.
 """
-import json
 import math
 import os
 import re
-import subprocess
 from contextlib import contextmanager
 from pathlib import Path
 from xml.etree import ElementTree
 
-EXAMPLES = Path(__file__).resolve().parent.parent / "examples"
-MAP_LEFT, MAP_TOP, MAP_SIZE, PAGE_WIDTH = 80, 84, 600, 1000
-PAPER = b"\xff\xff\xff"
-
-
-def scan(scene, folder, kind="ppm"):
-    Path("scene.json").write_text(json.dumps(scene))
-    subprocess.run([os.environ["PROGRAM"], "scene.json", "-o", folder, "--format", kind], check=True)
+from pages import PAGE_WIDTH, example, legend, places, read_ppm, scan
 
 
 @contextmanager
@@ -35,14 +26,6 @@ def one_core():
     os.sched_setaffinity(0, cores)
 
 
-def read_ppm(path):
-    magic, size, depth, data = Path(path).read_bytes().split(b"\n", 3)
-    width, height = map(int, size.split())
-    assert (magic, depth, len(data)) == (b"P6", b"255", 3 * width * height)
-    pixels = [data[at:at + 3] for at in range(0, len(data), 3)]
-    return [pixels[y * width:(y + 1) * width] for y in range(height)]
-
-
 def read_svg(path):
     root = ElementTree.parse(path).getroot()
     rows = [[None] * int(root.get("width")) for _ in range(int(root.get("height")))]
@@ -54,29 +37,13 @@ def read_svg(path):
     return rows
 
 
-def legend(rows, left=0):
-    """The colors in a page's legend boxes, from the top. The paper's own box is the last."""
-    colors = []
-    while PAPER not in colors:
-        colors.append(rows[MAP_TOP + 23 * len(colors) + 10][left + MAP_LEFT + MAP_SIZE + 45])
-    return colors
-
-
-def places(range_km):
-    """Each map pixel's row and column on the page, and its km east and north of the radar."""
-    km = 2 * range_km / MAP_SIZE
-    for y in range(MAP_SIZE):
-        for x in range(MAP_SIZE):
-            yield MAP_TOP + y, MAP_LEFT + x, (x - 299.5) * km, (299.5 - y) * km
-
-
 def check_colors_and_repeats():
-    scene = json.loads((EXAMPLES / "landfall.json").read_text())
+    scene = example("landfall")
     for kind in ["ppm", "svg"]:
         scan(scene, "first", kind)
 
     # The repeat has just one core, and replaces another scene's pictures.
-    scan(json.loads((EXAMPLES / "pinhole.json").read_text()), "again")
+    scan(example("pinhole"), "again")
     with one_core():
         scan(scene, "again")
     for name in ["rain", "wind", "answer"]:

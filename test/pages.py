@@ -1,0 +1,83 @@
+"""Runs the built program, $PROGRAM, and reads its pictures as a person would, lettering and all."""
+import json
+import os
+import subprocess
+from pathlib import Path
+
+PROJECT = Path(__file__).resolve().parent.parent
+MAP_LEFT, MAP_TOP, MAP_SIZE, PAGE_WIDTH, PAGE_HEIGHT = 80, 84, 600, 1000, 750
+PAPER = b"\xff\xff\xff"
+
+
+def example(name):
+    return json.loads((PROJECT / f"examples/{name}.json").read_text())
+
+
+def scan(scene, folder, kind="ppm", options=()):
+    Path("scene.json").write_text(json.dumps(scene))
+    command = [os.environ["PROGRAM"], "scene.json", "-o", folder, "--format", kind, *options]
+    subprocess.run(command, check=True)
+
+
+def read_ppm(path):
+    magic, size, depth, data = Path(path).read_bytes().split(b"\n", 3)
+    width, height = map(int, size.split())
+    assert (magic, depth, len(data)) == (b"P6", b"255", 3 * width * height)
+    pixels = [data[at:at + 3] for at in range(0, len(data), 3)]
+    return [pixels[y * width:(y + 1) * width] for y in range(height)]
+
+
+def legend(rows, left=0):
+    """The colors in a page's legend boxes, from the top. The paper's own box is the last."""
+    colors = []
+    while PAPER not in colors:
+        colors.append(rows[MAP_TOP + 23 * len(colors) + 10][left + MAP_LEFT + MAP_SIZE + 45])
+    return colors
+
+
+def places(range_km):
+    """Each map pixel's row and column on the page, and its km east and north of the radar."""
+    km = 2 * range_km / MAP_SIZE
+    for y in range(MAP_SIZE):
+        for x in range(MAP_SIZE):
+            yield MAP_TOP + y, MAP_LEFT + x, (x - 299.5) * km, (299.5 - y) * km
+
+
+def read_font():
+    lines = (PROJECT / "src/font.txt").read_text().splitlines()
+    letters = {"." * 45: " "}
+    for top in range(0, len(lines), 10):
+        for left in range(0, len(lines[top]), 6):
+            letters["".join(line[left:left + 5] for line in lines[top + 1:top + 10])] = lines[top][left]
+    return letters
+
+
+LETTERS = read_font()
+
+
+class Page:
+    """One map in its frame. `column` and `row` say which of the answer's six it is."""
+
+    def __init__(self, picture, column=0, row=0):
+        left, top = column * PAGE_WIDTH, row * PAGE_HEIGHT
+        self.rows = [line[left:left + PAGE_WIDTH] for line in picture[top:top + PAGE_HEIGHT]]
+        self.title = self.text(MAP_LEFT, 14, dot=3)
+        self.caption = self.text(MAP_LEFT, 52)
+        self.labels = {
+            color: self.text(MAP_LEFT + MAP_SIZE + 72, MAP_TOP + 23 * entry + 3)
+            for entry, color in enumerate(legend(self.rows))
+        }
+
+    def text(self, left, top, dot=2, right=PAGE_WIDTH):
+        shapes = (
+            "".join(
+                "." if self.rows[top + y * dot][start + x * dot] == PAPER else "#"
+                for y in range(9) for x in range(5)
+            )
+            for start in range(left, right - 5 * dot + 1, 6 * dot)
+        )
+        return "".join(LETTERS.get(shape, "?") for shape in shapes).rstrip()
+
+    def says(self, row, column):
+        """What the legend says of the color at this place on the page."""
+        return self.labels[self.rows[row][column]]
