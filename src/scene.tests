@@ -13,6 +13,22 @@ test "what a scene leaves out takes its default" {
   expect scene.storm.bands.size == 3 and scene.hills.size == 3
 }
 
+test "the defaults are the ones in the README" {
+  subject = parse(landfall_source)
+  expect subject.storm.top_km == 14.0 and subject.storm.hemisphere == :north
+  expect subject.storm.seed == 1
+  expect Radar {} == Radar {
+    east_km: 0.0,
+    north_km: 0.0,
+    tower_m: 30.0,
+    elevation_deg: 0.5,
+    beam_width_deg: 1.0,
+    range_km: 250.0,
+    wavelength: :c,
+    wind_limit_mps: 26.0,
+  }
+}
+
 test "a number out of range is refused" {
   expect complaint(`"range_km": 300`, `"range_km": 0`) == "radar.range_km: must be 10 to 1000"
   expect complaint(`"height_m": 900`, `"height_m": -1`) == "hills[1].height_m: must be 0 to 9000"

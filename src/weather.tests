@@ -17,6 +17,12 @@ test "the storm follows its track, and isn't known beyond it" {
   expect Weather.at_hour(storm, each(-0.1, 10.1, F64.nan())) is none
 }
 
+test "at a corner of its track, the storm is on its next leg" {
+  corner = Weather.at_hour(landfall().storm, 4.0) else panic("on the track")
+  expect is_near(corner.center, 35.0, -35.0)
+  expect is_near(corner.motion, -12.5 / 3.6, 85.0 / 6.0 / 3.6)
+}
+
 test "the eye is dry, the wall is wet, and far away is dry" {
   weather = at_start(ring_storm(0.0, 0.0))
   toward = heading(F64(each(0..7)))
@@ -65,6 +71,59 @@ test "a band runs from its inner end to its outer end, trailing the spin" {
   )
   expect rain == [45.0, 45.0, 45.0, dry_dbz]
   expect band_dbz(band, -1.0, 100.0, F64.to_radians(270.0)).round() == 45.0
+}
+
+// The texture averages out over many seeds, which leaves the shape that the scene asked for.
+fn average_dbz(storm: Storm, km: F64, bearing_deg: F64) -> F64 {
+  at = heading(bearing_deg.to_radians()) * km
+  var total = 0.0
+  for seed in 0..1000 {
+    total += at_start(Storm { ..storm, seed: u32(seed) }).column(at).ground_dbz
+  }
+
+  total / 1000.0
+}
+
+test "the wall is as heavy as the scene says in its middle, and 10 dB lighter at its outer edge" {
+  (km, dbz) = each((30.0, 50.0), (35.0, 47.5), (40.0, 40.0), (50.0, 30.0))
+  expect average_dbz(ring_storm(0.0, 0.0), km, 70.0).is_near(dbz, 0.5)
+}
+
+test "the shield thins out toward its radius" {
+  storm = Storm { ..ring_storm(0.0, 0.0), shield: scene.Shield { radius_km: 300.0, dbz: 35.0 } }
+  (km, dbz) = each((150.0, 32.25), (300.0, 13.0))
+  expect average_dbz(storm, km, 70.0).is_near(dbz, 0.5)
+}
+
+test "every band is in the storm, as wide as the scene says, and trails its hemisphere's spin" {
+  // Each winds twice around, and doubles its distance each time.
+  bands = List.filled_by(4, at => Band {
+    bearing_deg: 90.0 * F64(at),
+    turn_deg: 720.0,
+    from_km: 200.0,
+    to_km: 800.0,
+    width_km: 8.0,
+    dbz: 40.0 + 5.0 * F64(at),
+  })
+
+  (hemisphere, clockwise) = each((Hemisphere.north, 1.0), (Hemisphere.south, -1.0))
+  storm = Storm { ..ring_storm(0.0, 0.0), bands, hemisphere }
+  for band in bands {
+    for degrees in [90.0, 630.0] {
+      km = 200.0 * F64.pow(2.0, degrees / 360.0)
+      bearing_deg = band.bearing_deg + clockwise * degrees
+      expect average_dbz(storm, km, bearing_deg).is_near(band.dbz, 0.5)
+      expect average_dbz(storm, km + 4.0, bearing_deg).is_near(band.dbz - 10.0, 0.5)
+    }
+  }
+}
+
+test "the heaviest rain reaches the storm's top, and light rain is shallow" {
+  top_km = each(6.0, 20.0)
+  eye = scene.Eye { radius_km: 20.0, wall_width_km: 20.0, wall_dbz: 60.0 }
+  weather = at_start(Storm { ..ring_storm(0.0, 0.0), eye, top_km })
+  expect weather.column(vector(30.0, 0.0)).top_km.is_near(top_km, 1e-9)
+  expect weather.column(vector(90.0, 0.0)).top_km.is_near(4.8 + 0.15 * (top_km - 4.8), 1e-9)
 }
 
 test "the seed changes the texture" {

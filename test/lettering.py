@@ -24,10 +24,10 @@ def check_titles_and_captions():
 
 
 def check_axes_and_rings():
-    # Each pixel is 0.4 km, and the track begins at hour 7.
+    # Each pixel is 0.4 km, and with no --hour, the scan is at the track's first.
     scene = example("pinhole")
     scene["radar"].update(range_km=120, wind_limit_mps=31.5)
-    scene["storm"]["track"][0]["hour"] = 7
+    scene["storm"]["track"] = [{"hour": hour, "east_km": -60, "north_km": 120} for hour in (7, 9)]
     scan(scene, "near")
     page = Page(read_ppm("near/rain.ppm"))
     assert page.caption == "Hour 7, S band, 4 deg beam at 1.5 deg, wind limit 31.5 m/s"
