@@ -1,5 +1,6 @@
 import ./plane { vector }
 import ./samples { landfall, scan_of }
+import ./scene
 
 // Each pixel is 1 km, and the radar is at (300, 300).
 test "the track, the hills and the beam's height are where the scene puts them" {
@@ -12,6 +13,19 @@ test "the track, the hills and the beam's height are where the scene puts them" 
   // At 0.9 degrees, the beam is 0.3 km up at 15 km, and 5.5 km up at 200 km.
   expect swatch_at(scan, 285, 300) == :height(0)
   expect swatch_at(scan, 300, 100) == :height(5)
+}
+
+test "the layout is drawn around the radar, wherever that stands, with every leg of the track" {
+  subject = landfall()
+  radar = scene.Radar { ..subject.radar, east_km: 50.0, north_km: -20.0 }
+  scan = scan_of(scene.Scene { ..subject, radar })
+  expect swatch_at(scan, 345 + 8, 350) == :track
+  expect swatch_at(scan, 247, 272) == :track
+  expect swatch_at(scan, 180, 250) == :hill
+  expect swatch_at(scan, 230, 270) is :height(_)
+
+  // The track stops at its last point, (-40, 50).
+  expect swatch_at(scan, 202, 221) is :height(_)
 }
 
 test "a storm that pauses has a leg with no length" {

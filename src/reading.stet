@@ -37,6 +37,7 @@ pub fn read_gate(gate: Gate?, limit: Limit) -> Reading {
 pub fn is_blocked(gate: Gate) -> Bool {
   claim if gate.hidden > 50 { result }
   claim if gate.hidden == 0 { not result }
+  claim if 0 < gate.hidden <= 50 { result == (gate.echo.received < 100) }
 
   gate.hidden > 50 or (gate.hidden > 0 and gate.echo.received < weakest_echo)
 }

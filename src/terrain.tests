@@ -32,6 +32,21 @@ test "a hill that's much shorter than a step is still found" {
   expect at_sea.skyline([hill_at(21.3, 0.1)], east, 2.5, 10)[9].is_near(0.0457, 0.001)
 }
 
+test "each of many hills casts its own shadow" {
+  headings = List.filled_by(200, at => plane.heading(F64(at).to_radians()))
+  hills = headings.map(toward => Hill {
+    east_km: 20.0 * toward.x,
+    north_km: 20.0 * toward.y,
+    height_m: 1000.0,
+    radius_km: 0.1,
+  })
+
+  for toward in headings {
+    expect ground_km(hills, toward * 20.0).is_near(1.0, 1e-9)
+    expect at_sea.skyline(hills, toward, 1.0, 30)[29].is_near(0.049, 0.001)
+  }
+}
+
 type Near = Int where -40 <= it <= 40
 type Small = Int where 1 <= it <= 30
 
