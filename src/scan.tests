@@ -25,6 +25,19 @@ test "the map is north up around the radar, wherever that stands" {
   expect scan.spot(0, 0).gate is none and scan.spot(599, 599).gate is none
 }
 
+// The hill is 100 km away at 45 degrees, between the rays at 44.75 and 45.25.
+test "a thin hill between two rays casts a shadow, in dry weather and in rain" {
+  scan = scan_of(Scene {
+    storm: each(ring_storm(-200.0, 0.0), even_wind_storm()),
+    radar: Radar { beam_width_deg: 0.1, wavelength: :s },
+    hills: [Hill { east_km: 70.7, north_km: 70.7, height_m: 3000.0, radius_km: 0.3 }],
+  })
+
+  for x in 390..510 {
+    expect reading.read_gate(scan.spot(x, 599 - x).gate, scan.limit) == :missing
+  }
+}
+
 test "each pixel shows the gate that its center is in" {
   // These gates hold their own numbers, in place of rain and wind.
   rays = List.filled_by(720, ray => List.filled_by(400, gate => steady_gate(gate, ray)))
