@@ -1,0 +1,72 @@
+// Checks a ray against what the hills hide of the places that it's drawn at, which are all within
+// a quarter of a degree of it. This shares no terrain with the program.
+import ./beam { Site }
+import ./reading { read_gate }
+import ./samples { even_wind_storm, ring_storm }
+import ./scene { Hill, Radar, Storm }
+import ./weather { Weather }
+
+type Degrees = Int where 0 <= it < 360
+type Share = Int where -100 <= it <= 100
+type Small = Int where 1 <= it <= 30
+
+// A hill, and a radar at the origin whose range is 200 km.
+data Setting { radar: Radar, hill_deg: F64, hill_km: F64, radius_km: F64, height_km: F64 }
+
+// The hill is 40 to 98 km away, and from thinner than a ray to several degrees wide.
+fn setting_of(beam_width_deg: scene.BeamWidth, hill_deg: F64, shape: [Small; 3]) -> Setting {
+  [distance, radius, height] = shape
+  Setting {
+    radar: Radar { beam_width_deg, range_km: 200.0, wavelength: :s },
+    hill_deg,
+    hill_km: 38.0 + 2.0 * F64(distance),
+    radius_km: 0.1 + F64(radius - 1).powi(2) / 300.0,
+    height_km: 0.3 * F64(height),
+  }
+}
+
+// What the radar reports 150 km out along a ray.
+fn Setting.reading(self, storm: Storm, ray_deg: F64) -> reading.Reading {
+  hill = Hill {
+    east_km: @hill_km * @hill_deg.to_radians().sin(),
+    north_km: @hill_km * @hill_deg.to_radians().cos(),
+    height_m: 1000.0 * @height_km,
+    radius_km: @radius_km,
+  }
+
+  weather = Weather.at_hour(storm, 0.0) else panic("starts at hour 0")
+  read_gate(Site(@radar, [hill]).ray(weather, ray_deg.to_radians())[300], 260)
+}
+
+// Whether a line from the antenna is over 5 m deep in the hill, as it passes the summit.
+fn Setting.hides(self, bearing_deg: F64, widths_up: F64) -> Bool {
+  off = (bearing_deg - @hill_deg).to_radians()
+  (km, aside_km) = (@hill_km * off.cos(), @hill_km * off.sin())
+  ground_km = @height_km * max(1.0 - (aside_km / @radius_km).powi(2), 0.0).powi(2)
+  tilt = (@radar.elevation_deg + widths_up * @radar.beam_width_deg).to_radians()
+  max(0.03 + km * tilt.tan() + km * km / (2.0 * 8495.0), 0.0) + 0.005 < ground_km
+}
+
+type Narrow = Int where 1 <= it <= 20
+
+test "a place behind a hill is never shown as clear, wherever in its ray it is" (
+  width: Narrow,
+  degrees: Degrees,
+  hill_aside: Share,
+  shape: [Small; 3],
+) {
+  ray_deg = F64(degrees) + 0.25
+  width_deg = F64(width) / 10.0
+  setting = setting_of(width_deg, ray_deg + F64(hill_aside) / 200.0, shape)
+  in_dry = setting.reading(ring_storm(3000.0, 0.0), ray_deg)
+  in_rain = setting.reading(even_wind_storm(), ray_deg)
+  for aside in -25..=25 {
+    place_deg = ray_deg + F64(aside) / 100.0
+    if setting.hides(place_deg, -0.5) { expect in_dry == :missing }
+
+    // The hill is round, so if it hides these two lines, it hides over half of the beam.
+    if [-0.5, 0.5].all(widths => setting.hides(place_deg + widths * width_deg, 0.0)) {
+      expect in_rain == :missing
+    }
+  }
+}
