@@ -1,11 +1,6 @@
 # Notes
 
 ## Open questions about the spec
-- **Is a place "blocked" if a thin hill hides it, but not the ray that it's drawn from?** Taken as no.
-  A pixel shows the nearest ray, up to a quarter of a degree away, as on a real display. So a shadow's
-  edge can be that far off, and a hill under half a degree wide can fall between two rays and cast
-  none, as one of radius 0.3 km at 100 km can with a 0.1 degree beam. The answer still judges those
-  pixels against their own truth.
 - **Is the shadow behind heavy rain "blocked"?** Taken as no. Only hills block. A beam that rain has
   worn out shows "no echo", as on a real radar, and the answer marks the place as weakened.
 - **How much of the beam has to be hidden?** More than half. Where a hill hides less, an echo is
@@ -39,6 +34,8 @@
 - Range rings and the radar's cross may cover a reading, but never missing data or the mark of a
   misleading area. They, the lettering and the page are all in the legend.
 - A sweep is 720 rays of 400 gates, on a map of 600 pixels. Range is measured along the ground.
+- A hill hides a part of a ray if it hides that part anywhere in the ray's half degree. So even the
+  thinnest hill casts a shadow, and a shadow can be up to half a degree too wide on each side.
 - Speed along the beam follows the tilt of the beam's middle, so a beam at 45 degrees reads 71% of a
   level wind. Only the part of the beam that clears the hills counts toward it.
 - Above 4.8 km the rain is ice, which gives an echo but doesn't weaken the beam.

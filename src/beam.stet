@@ -10,6 +10,9 @@ import ./weather { Column, Weather, dry_dbz, melting_km }
 pub const ray_count = 720
 pub const gate_count = 400
 
+// In radians. A ray is drawn at every bearing that's this close to its own.
+const half_ray = tau / F64(ray_count) / 2.0
+
 // Tenths of a dBZ or of a m/s. What's shown and marked is decided on these, with no more rounding.
 pub type Tenths = Int where -10_000 <= it <= 10_000
 
@@ -83,7 +86,10 @@ pub fn Site.ray(self, weather: Weather, bearing: F64) -> List<Gate> {
   slopes = upward.map(((widths, share)) => (@slope(widths), share))
   fans = across.map(((widths, share)) => {
     toward = heading(bearing + (widths * @radar.beam_width_deg).to_radians())
-    Fan { toward, share, skyline: @antenna.skyline(@hills, toward, gate_km, gate_count) }
+
+    // A line is hidden if it would be for any of the places that this ray is drawn at.
+    skyline = @antenna.skyline(@hills, toward, gate_km, gate_count, swing: half_ray)
+    Fan { toward, share, skyline }
   })
 
   var gates = List<Gate>(), loss_db = 0.0

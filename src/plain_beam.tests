@@ -42,7 +42,7 @@ fn samples_along(site: Site, weather: Weather, bearing_deg: F64) -> List<List<Sa
     // hill falls in, and so where the shadow begins.
     bearing = bearing_deg.to_radians() + (radar.beam_width_deg * F64(right) / 4.0).to_radians()
     toward = vector(bearing.sin(), bearing.cos())
-    skyline = site.antenna.skyline(site.hills, toward, gate_km, 400)
+    skyline = site.antenna.skyline(site.hills, toward, gate_km, 400, swing: F64.to_radians(0.25))
     for gate, edit samples in gates {
       km = gate_km * (F64(gate) + 0.5)
       column = weather.column(vector(radar.east_km, radar.north_km) + toward * km)

@@ -36,17 +36,20 @@ fn dome_height(hill: Hill, at: Vector) -> F64 {
 }
 
 // For each of `steps` stretches along a heading, the slope that a line needs to clear every hill up
-// to the stretch's far end.
+// to the stretch's far end, as it swings up to `swing` radians to either side.
 pub fn Antenna.skyline(
   self,
   hills: [Hill],
   toward: Vector,
   step_km: F64,
   steps: Size,
+  swing: F64 = 0.0,
 ) -> List<F64> {
   var slopes = List.filled(steps, -F64.infinity())
   for hill in hills {
-    (near, far) = @crossing(hill, toward) else continue
+    // A hill is round, so at every distance it's highest on the heading that's nearest its summit.
+    nearest = turn_toward(toward, summit(hill) - @place, swing)
+    (near, far) = @crossing(hill, nearest) else continue
 
     // Each hill is walked over by itself, so that even one that's shorter than a step is found.
     samples = 128 + 2 * whole_steps(far - near, step_km)
@@ -55,7 +58,7 @@ pub fn Antenna.skyline(
       step = whole_steps(distance, step_km)
       if step >= steps { break }
 
-      height = dome_height(hill, @place + toward * distance)
+      height = dome_height(hill, @place + nearest * distance)
       if height > 0.0 {
         slopes[step] = max(slopes[step], (height - @height_km - drop(distance)) / distance)
       }
@@ -64,6 +67,12 @@ pub fn Antenna.skyline(
 
   for step in 1..steps { slopes[step] = max(slopes[step], slopes[step - 1]) }
   slopes
+}
+
+// Turns a heading as far toward `target` as `most` radians allow.
+fn turn_toward(heading: Vector, target: Vector, most: F64) -> Vector {
+  angle = heading.cross(target).atan2(heading.dot(target)).clamp(-most, most)
+  heading.rotate(vector(angle.cos(), angle.sin()))
 }
 
 fn whole_steps(distance: F64, step_km: F64) -> Int {

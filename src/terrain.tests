@@ -111,6 +111,26 @@ test "the skyline rises where the hills are, from any place and in any direction
   }
 }
 
+test "a line that swings meets the highest skyline of any heading on its way" (
+  degrees: Degrees,
+  shapes: [(Near, Near, Small, Small); 3],
+) {
+  hills = shapes.map(((x, y, height, radius)) => {
+    Hill { east_km: F64(x), north_km: F64(y), height_m: F64(height) * 50.0, radius_km: F64(radius) }
+  })
+
+  antenna = Antenna.of(Radar {}, hills)
+  var highest = 0.0
+  for tenths in -200..=200 {
+    toward = plane.heading((F64(degrees) + F64(tenths) / 10.0).to_radians())
+    highest = max(highest, antenna.skyline(hills, toward, 1.0, 100)[99])
+  }
+
+  middle = plane.heading(F64(degrees).to_radians())
+  swung = antenna.skyline(hills, middle, 1.0, 100, swing: F64.to_radians(20.0))[99]
+  expect max(swung, 0.0).is_near(highest, 0.001)
+}
+
 // Walks out in steps of 10 m, and keeps the steepest slope at which it has seen a hill.
 fn steepest_so_far(radar: Radar, hills: [Hill], toward: Vector, margin_km: F64) -> List<F64> {
   antenna_km = (plain_ground(hills, radar.east_km, radar.north_km, 0.0) else 0.0) + 0.03
