@@ -33,6 +33,28 @@ test "a wide beam fills in the eye" {
   expect east_ray(storm, Radar { ..usual, beam_width_deg: 6.0 })[300].echo.widened > 300
 }
 
+// The wall is 6 km thick, and the beam is 30 km wide where it passes over the storm's center.
+test "a wide beam blurs a thin eyewall, and doesn't make copies of it" {
+  eye = scene.Eye { radius_km: 25.0, wall_width_km: 6.0, wall_dbz: 50.0 }
+  weather = Weather.at_hour(Storm { ..ring_storm(0.0, 170.0), eye }, 0.0) else panic("at hour 0")
+  site = Site(Radar { ..usual, beam_width_deg: 10.0 }, [])
+
+  // The wall is at 9.5 degrees, so the echo grows as the beam turns from 5 to 9.
+  echoes = List.filled_by(9, at => {
+    site.ray(weather, (5.0 + F64(at) / 2.0).to_radians())[340].echo.widened
+  })
+
+  for at in 1..9 { expect echoes[at] > echoes[at - 1] - 10 }
+}
+
+test "a hill inside a wide beam casts one shadow, and not stripes" {
+  radar = Radar { ..usual, beam_width_deg: 10.0 }
+  for north_km in -4..=4 {
+    hill = Hill { east_km: 60.0, north_km: F64(north_km), height_m: 3000.0, radius_km: 0.5 }
+    expect east_ray(ring_storm(0.0, 900.0), radar, [hill])[200].hidden > 0
+  }
+}
+
 test "rain weakens the beam by what the textbook says" {
   // 48 dBZ is 100 mm an hour.
   expect rain_loss(:s, 48.0).is_near(0.030, 0.001)
