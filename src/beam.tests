@@ -47,6 +47,33 @@ test "a wide beam blurs a thin eyewall, and doesn't make copies of it" {
   for at in 1..9 { expect echoes[at] > echoes[at - 1] - 10 }
 }
 
+type Aside = Int where -30 <= it <= 30
+
+// This model has 201 lines across, which is as good as a solid beam. The storm's wall is 2 degrees
+// thick, and is compared down to 15 dB under its peak.
+test "a beam of any width blends the rain as a solid one would" (
+  beam_width_deg: scene.BeamWidth,
+  north_km: Aside,
+) {
+  eye = scene.Eye { radius_km: 15.0, wall_width_km: 6.0, wall_dbz: 50.0 }
+  storm = Storm { ..ring_storm(170.0, F64(north_km)), eye }
+  weather = Weather.at_hour(storm, 0.0) else panic("starts at hour 0")
+  gates = east_ray(storm, Radar { ..usual, beam_width_deg })
+  for gate in 300..380 by 4 {
+    var rain = 0.0, total_weight = 0.0
+    for line in -100..=100 {
+      widths = F64(line) / 200.0
+      place = heading((90.0 + widths * beam_width_deg).to_radians()) * (F64(gate) + 0.5) * 0.5
+      weight = F64.pow(0.5, 8.0 * widths * widths)
+      rain += weight * F64.pow(10.0, weather.column(place).ground_dbz / 10.0)
+      total_weight += weight
+    }
+
+    solid_dbz = max(10.0 * (rain / total_weight).log10(), 35.0)
+    expect max(F64(gates[gate].echo.widened) / 10.0, 35.0).is_near(solid_dbz, 2.5)
+  }
+}
+
 test "a hill inside a wide beam casts one shadow, and not stripes" {
   radar = Radar { ..usual, beam_width_deg: 10.0 }
   for north_km in -4..=4 {

@@ -70,3 +70,16 @@ test "a place behind a hill is never shown as clear, wherever in its ray it is" 
     }
   }
 }
+
+test "a hill anywhere inside a beam of any width keeps its silence from being shown as clear" (
+  width_deg: scene.BeamWidth,
+  degrees: Degrees,
+  hill_aside: Share,
+  shape: [Small; 3],
+) {
+  ray_deg = F64(degrees) + 0.25
+  setting = setting_of(width_deg, ray_deg + width_deg * F64(hill_aside) / 200.0, shape)
+  if setting.hides(setting.hill_deg, -0.5) {
+    expect setting.reading(ring_storm(3000.0, 0.0), ray_deg) == :missing
+  }
+}
