@@ -38,23 +38,25 @@ pub data Gate {
   true_speed: Tenths,     // the wind at the beam's height, which a radar with no limit would read
 }
 
-// Where each line is, in beam widths from the middle, and its share of the power. The shares follow
-// a Gaussian beam's two-way pattern, out to its half-power edge.
-const across: [(F64, Int); 5] = [(-0.5, 25), (-0.25, 71), (0.0, 100), (0.25, 71), (0.5, 25)]
+// Where each of a row of lines is, in beam widths from the middle, and its share of the power. The
+// shares follow a Gaussian beam's two-way pattern, out to its half-power edge.
+fn row_of_lines(each_side: Size) -> List<(F64, Int)> {
+  List.filled_by(2 * each_side + 1, at => {
+    widths = F64(at - each_side) / F64(2 * each_side)
+    share = 100.0 * F64.pow(0.5, 8.0 * widths * widths)
+    (widths, share.round().to_int() else panic("it's 25 to 100"))
+  })
+}
 
-const upward: [(F64, Int); 9] = [
-  (-0.5, 25),
-  (-0.375, 46),
-  (-0.25, 71),
-  (-0.125, 92),
-  (0.0, 100),
-  (0.125, 92),
-  (0.25, 71),
-  (0.375, 46),
-  (0.5, 25),
-]
+const upward = row_of_lines(4)
+const upward_share = upward.sum(line => line.1)
 
-const total_share = across.sum(line => line.1) * upward.sum(line => line.1)
+// These are never further apart than the rays are. Otherwise each would draw its own copy of a thin
+// band, and its own shadow of a hill.
+fn across(radar: Radar) -> List<(F64, Int)> {
+  rays_each_side = radar.beam_width_deg / 2.0 * F64(ray_count) / 360.0
+  row_of_lines(max(rays_each_side.ceil().to_int() else panic("it's at most 10"), 2))
+}
 
 pub data Site { radar: Radar, hills: List<Hill>, antenna: Antenna }
 
@@ -84,7 +86,7 @@ pub fn Site.ray(self, weather: Weather, bearing: F64) -> List<Gate> {
   gate_km = @radar.range_km / F64(gate_count)
   level_part = @radar.elevation_deg.to_radians().cos()
   slopes = upward.map(((widths, share)) => (@slope(widths), share))
-  fans = across.map(((widths, share)) => {
+  fans = across(@radar).map(((widths, share)) => {
     toward = heading(bearing + (widths * @radar.beam_width_deg).to_radians())
 
     // A line is hidden if it would be for any of the places that this ray is drawn at.
@@ -124,6 +126,7 @@ data Line { toward: Vector, height_km: F64, share: Int, is_hidden: Bool }
 
 // Sums over one gate's lines. A speed counts by the power of its echo, as it does in a real radar.
 data Blend {
+  whole_share: Int = 0,
   ground_power: F64 = 0.0,
   ground_speed: F64 = 0.0,
   whole_power: F64 = 0.0,
@@ -134,7 +137,7 @@ data Blend {
 }
 
 fn Blend.add_ground(edit self, column: Column, fan: Fan) {
-  power = to_power(column.ground_dbz) * F64(fan.share * upward.sum(line => line.1))
+  power = to_power(column.ground_dbz) * F64(fan.share * upward_share)
   @ground_power += power
   @ground_speed += power * column.wind(0.0).dot(fan.toward)
 }
@@ -142,6 +145,7 @@ fn Blend.add_ground(edit self, column: Column, fan: Fan) {
 fn Blend.add_line(edit self, column: Column, line: Line, wavelength: Wavelength) {
   dbz = column.dbz(line.height_km)
   power = to_power(dbz) * F64(line.share)
+  @whole_share += line.share
   @whole_power += power
   if line.is_hidden { return }
 
@@ -158,16 +162,18 @@ fn Blend.loss_per_km(self) -> F64 {
 }
 
 fn Blend.gate(self, loss_db: F64) -> Gate {
-  // Rounding never passes a hidden line off as clear, or moves the halfway point.
-  claim (result.hidden == 0) == (@clear_share >= total_share)
-  claim (result.hidden > 50) == (2 * @clear_share < total_share)
+  require 0 <= @clear_share <= @whole_share and @whole_share > 0
 
-  shaded = to_dbz(@clear_power)
+  // Rounding never passes a hidden line off as clear, or moves the halfway point.
+  claim (result.hidden == 0) == (@clear_share == @whole_share)
+  claim (result.hidden > 50) == (2 * @clear_share < @whole_share)
+
+  shaded = @to_dbz(@clear_power)
   Gate {
-    hidden: (100 * (total_share - @clear_share)).ceil_div(total_share),
+    hidden: (100 * (@whole_share - @clear_share)).ceil_div(@whole_share),
     echo: Echo {
-      widened: tenths(to_dbz(@ground_power)),
-      risen: tenths(to_dbz(@whole_power)),
+      widened: tenths(@to_dbz(@ground_power)),
+      risen: tenths(@to_dbz(@whole_power)),
       shaded: tenths(shaded),
       received: tenths(max(shaded - loss_db, dry_dbz)),
     },
@@ -178,13 +184,13 @@ fn Blend.gate(self, loss_db: F64) -> Gate {
   }
 }
 
+fn Blend.to_dbz(self, summed_power: F64) -> F64 {
+  max(10.0 * (summed_power / F64(@whole_share)).log10(), dry_dbz)
+}
+
 const nepers_per_db = F64.ln(10.0) / 10.0
 
 fn to_power(dbz: F64) -> F64 { (dbz * nepers_per_db).exp() }
-
-fn to_dbz(summed_power: F64) -> F64 {
-  max(10.0 * (summed_power / F64(total_share)).log10(), dry_dbz)
-}
 
 // The one-way loss in dB per km, as a power of the rain rate (Doviak and Zrnic, section 3.3). The
 // rate in mm an hour comes from the tropical rule, Z = 250 R^1.2.

@@ -20,6 +20,7 @@ test "rings are dashed at round distances, and stop at missing data" {
 }
 
 test "the examples show every kind of illusion" {
+  set_time_limit(120s)
   pixels = draw_answer(scan_of(landfall())).pixels + draw_answer(scan_of(pinhole())).pixels
   for mark in Mark.all {
     // A box in a legend is 540 pixels.

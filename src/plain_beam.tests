@@ -32,15 +32,20 @@ fn loss_in(rain: F64, wavelength: Wavelength) -> F64 {
   }
 }
 
-// The 45 samples of each of a ray's gates.
+// The samples of each of a ray's gates: nine high, and at least five across.
 fn samples_along(site: Site, weather: Weather, bearing_deg: F64) -> List<List<Sample>> {
   radar = site.radar
   gate_km = radar.range_km / 400.0
   var gates = List.filled(400, List<Sample>())
-  for right in -2..=2 {
+  var each_side = 2
+  while radar.beam_width_deg / F64(2 * each_side) > 0.5 { each_side += 1 }
+
+  for right in -each_side..=each_side {
+    widths_right = F64(right) / F64(2 * each_side)
+
     // This rounds as the real beam's bearing does. Its last bit can decide which gate a point of a
     // hill falls in, and so where the shadow begins.
-    bearing = bearing_deg.to_radians() + (radar.beam_width_deg * F64(right) / 4.0).to_radians()
+    bearing = bearing_deg.to_radians() + (radar.beam_width_deg * widths_right).to_radians()
     toward = vector(bearing.sin(), bearing.cos())
     skyline = site.antenna.skyline(site.hills, toward, gate_km, 400, swing: F64.to_radians(0.25))
     for gate, edit samples in gates {
@@ -51,7 +56,7 @@ fn samples_along(site: Site, weather: Weather, bearing_deg: F64) -> List<List<Sa
         height_km = max(site.antenna.height_km + slope * km + km * km * 3.0 / (8.0 * 6371.0), 0.0)
         rain = rain_of(column.dbz(height_km))
         samples.push(Sample {
-          weight: power_at(F64(right) / 4.0) * power_at(F64(up) / 8.0),
+          weight: power_at(widths_right) * power_at(F64(up) / 8.0),
           is_clear: slope > skyline[gate],
           ground_rain: rain_of(column.ground_dbz),
           ground_speed: column.wind(0.0).dot(toward),
