@@ -73,6 +73,21 @@ test "a band runs from its inner end to its outer end, trailing the spin" {
   expect band_dbz(band, -1.0, 100.0, F64.to_radians(270.0)).round() == 45.0
 }
 
+test "a band that hardly winds still stops at its ends" {
+  band = Band {
+    bearing_deg: 0.0,
+    turn_deg: 10.0,
+    from_km: 100.0,
+    to_km: 200.0,
+    width_km: 12.0,
+    dbz: 45.0,
+  }
+
+  // These are 70 km beyond each end.
+  (km, degrees) = each((270.0, 10.0), (30.0, 0.0))
+  expect band_dbz(band, 1.0, km, degrees.to_radians()) < 10.0
+}
+
 // The texture averages out over many seeds, which leaves the shape that the scene asked for.
 fn average_dbz(storm: Storm, km: F64, bearing_deg: F64) -> F64 {
   at = heading(bearing_deg.to_radians()) * km
