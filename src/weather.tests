@@ -88,6 +88,41 @@ test "a band that hardly winds still stops at its ends" {
   expect band_dbz(band, 1.0, km, degrees.to_radians()) < 10.0
 }
 
+type Percent = Int where 0 <= it <= 100
+type Nudge = Int where -100 <= it <= 100
+
+// A place on a band's middle line, this far from its inner end to its outer one.
+fn on_band(band: Band, spin: F64, part: F64) -> Vector {
+  heading((band.bearing_deg + spin * band.turn_deg * part).to_radians())
+    * (band.from_km * (band.to_km / band.from_km).pow(part))
+}
+
+// The place is drawn up to four widths east and north of some part of the band.
+test "any band has its rain along its line, and none far from it" (
+  band: Band,
+  is_northern: Bool,
+  percent: Percent,
+  nudge: (Nudge, Nudge),
+) {
+  spin = if is_northern { 1.0 } else { -1.0 }
+  middle = on_band(band, spin, F64(percent) / 100.0)
+  expect band_dbz(band, spin, middle.length(), bearing_of(middle)).is_near(band.dbz, 1e-6)
+
+  at = middle + vector(F64(nudge.0), F64(nudge.1)) * (band.width_km / 25.0)
+  var gap_km = F64.infinity(), previous = on_band(band, spin, 0.0)
+  for step in 1..=2000 {
+    next = on_band(band, spin, F64(step) / 2000.0)
+    gap_km = min(gap_km, (at - next).length() - (next - previous).length())
+    previous = next
+  }
+
+  // Even where it tapers off beyond an end, it loses 10 dB in each width.
+  if gap_km > band.width_km {
+    most = max(band.dbz - 10.0 * gap_km / band.width_km, dry_dbz)
+    expect band_dbz(band, spin, at.length(), bearing_of(at)) <= most + 1e-6
+  }
+}
+
 // The texture averages out over many seeds, which leaves the shape that the scene asked for.
 fn average_dbz(storm: Storm, km: F64, bearing_deg: F64) -> F64 {
   at = heading(bearing_deg.to_radians()) * km
