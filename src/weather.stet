@@ -119,15 +119,22 @@ fn band_dbz(band: Band, spin: F64, distance: F64, bearing: F64) -> F64 {
   growth = (band.to_km / band.from_km).ln() / turn
   half_width = band.width_km / 2.0
 
+  // The way that the band runs, as its parts outward and around the center.
+  lengthwise = vector(growth, 1.0).normalize_or_zero()
+  grown = (distance / band.from_km).ln()
+
   // A line out from the center meets the spiral once for each time that it winds around. This tries
   // each meeting, and one more beyond each end so that the ends are rounded.
   var dbz = dry_dbz, angle = (spin * (bearing - band.bearing_deg.to_radians())).floor_mod(tau) - tau
   while angle < turn + tau {
-    along = angle.clamp(0.0, turn)
-    radius = band.from_km * (growth * along).exp()
-    across = (distance - radius) / (1.0 + growth * growth).sqrt()
-    beyond_end = (angle - along) * distance
-    dbz = max(dbz, band.dbz - falloff(across.hypot(beyond_end / 2.0) / half_width))
+    // Plotted by angle and log distance, the spiral is a straight line, so its nearest point is
+    // easy to find. The gap from that point is then measured in km, and halved beyond an end to
+    // taper it.
+    nearest = ((angle + growth * grown) / (1.0 + growth * growth)).clamp(0.0, turn)
+    radius = band.from_km * (growth * nearest).exp()
+    gap = vector((angle - nearest).cos(), (angle - nearest).sin()) * distance - vector(radius, 0.0)
+    gap_km = vector(gap.cross(lengthwise), gap.dot(lengthwise) / 2.0).length()
+    dbz = max(dbz, band.dbz - falloff(gap_km / half_width))
     angle += tau
   }
 
