@@ -1,6 +1,7 @@
 // These tests run the real main on a simulated machine.
 import server/scenarios {
-  CommandResult, read_file, read_file_bytes, run_command, set_disk_fault, write_file,
+  CommandResult, check_concurrent, read_file, read_file_bytes, run_command, set_disk_fault,
+  write_file,
 }
 import ./samples { landfall_source }
 
@@ -69,5 +70,19 @@ test "a full disk is reported, and leaves the old pictures" with scenarios {
     expect run_command("scene.json --out .").exit_code == 3
     set_disk_fault(:ok)
     for name in names { expect read_file(name) == "old" }
+  })
+}
+
+// Saves three pictures that hold its argument, as main would after a scan.
+fn save_only() -> u8 {
+  [text] = Env.args() else return 2
+  outputs = ["rain", "wind", "answer"].map(name => Output { name, bytes: concat(["{text}"]) })
+  save("lesson", outputs, "scene.json") catch _ { return 3 }
+  0
+}
+
+test "two runs into one folder leave the pictures of just one" with scenarios {
+  scenarios.run(save_only, autostart: false, files: [("scene.json", "")], () => {
+    check_concurrent("first", "second")
   })
 }
