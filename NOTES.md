@@ -44,5 +44,5 @@
 - The storm moves in straight lines between its track's points, and keeps its shape. At a point's
   own hour, it's already on the next leg.
 - An unknown name in a scene is refused.
-- A run replaces the pictures of the same format in its folder, but never the scene file. A kill in
-  the middle of saving, or two runs into one folder at once, can leave pictures from different runs.
+- A run replaces the pictures of the same format in its folder, but never the scene file. Runs into
+  one folder take turns to save. A kill in the middle of saving can leave pictures from different runs.

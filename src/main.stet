@@ -51,13 +51,15 @@ fn outputs_of(subject: Scene, hour: Hour, format: Format) -> List<Output>? uses 
   ]
 }
 
-// Every file is written before any takes its name, so a full disk doesn't leave a mixed set.
+// Every file is written before any takes its name, and runs take turns, so neither a full disk nor
+// another run leaves a mixed set.
 fn save(path: Path, outputs: [Output], scene_file: Path) {
   folder = io.Folder.open_or_create(path)
   if outputs.any(output => io.is_same_file("{path}/{output.name}", scene_file)) {
     fail error.other("a picture would replace the scene file")
   }
 
+  _lock = folder.lock()
   file_changes.save_many(batch => {
     for output in outputs {
       batch.stage(
