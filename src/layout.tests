@@ -28,6 +28,12 @@ test "the layout is drawn around the radar, wherever that stands, with every leg
   expect swatch_at(scan, 202, 221) is :height(_)
 }
 
+// This hill stands where four pixels meet, and reaches none of their centers.
+test "a hill that's smaller than a pixel is on the map" {
+  hill = scene.Hill { east_km: 30.0, north_km: 30.0, height_m: 2000.0, radius_km: 0.6 }
+  expect swatch_at(scan_of(scene.Scene { ..landfall(), hills: [hill] }), 330, 270) == :hill
+}
+
 test "a storm that pauses has a leg with no length" {
   expect distance_to_leg(vector(3.0, 4.0), vector(0.0, 0.0), vector(0.0, 0.0)) == 5.0
 }
