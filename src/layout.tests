@@ -34,6 +34,30 @@ test "a hill that's smaller than a pixel is on the map" {
   expect swatch_at(scan_of(scene.Scene { ..landfall(), hills: [hill] }), 330, 270) == :hill
 }
 
+// One scan is slow, so it holds 400 hills of many sizes, each at its own place within a pixel.
+test "every hill is drawn at its summit, and no further than two pixels past its foot" {
+  range_km = each(60.0, 1000.0)
+  pixel_km = range_km / 300.0
+  summits = List.filled_by(400, at => {
+    vector(20.0 + F64(at % 20) * 12.05, 20.0 + F64(at / 20) * 12.05)
+  })
+
+  hills = List.filled_by(400, at => scene.Hill {
+    east_km: (summits[at].x - 300.0) * pixel_km,
+    north_km: (300.0 - summits[at].y) * pixel_km,
+    height_m: 500.0,
+    radius_km: 0.1 + F64(at % 7) * 0.5 * pixel_km,
+  })
+
+  storm = samples.ring_storm(3000.0, 0.0)
+  scan = scan_of(scene.Scene { storm, radar: scene.Radar { range_km }, hills })
+  for at, summit in summits {
+    (x, y) = (summit.x.to_int_clamped(0, 599), summit.y.to_int_clamped(0, 599))
+    past_foot = (hills[at].radius_km / pixel_km).to_int_clamped(0, 9) + 3
+    expect swatch_at(scan, x, y) == :hill and swatch_at(scan, x + past_foot, y) != :hill
+  }
+}
+
 test "a storm that pauses has a leg with no length" {
   expect distance_to_leg(vector(3.0, 4.0), vector(0.0, 0.0), vector(0.0, 0.0)) == 5.0
 }
