@@ -31,6 +31,7 @@
   what it says it is, the speed along the beam.
 - The answer's maps of the true rain and the true ground wind aren't displays, so they show the
   weather behind hills and out of range too.
+- The answer draws a hill at least three pixels wide, though the track and the rings may cover it.
 - Range rings and the radar's cross may cover a reading, but never missing data or the mark of a
   misleading area. They, the lettering and the page are all in the legend.
 - A sweep is 720 rays of 400 gates, on a map of 600 pixels. Range is measured along the ground.

@@ -28,7 +28,7 @@ pub fn ground_km(hills: [Hill], at: Vector) -> F64 {
   highest
 }
 
-fn summit(hill: Hill) -> Vector { vector(hill.east_km, hill.north_km) }
+pub fn summit(hill: Hill) -> Vector { vector(hill.east_km, hill.north_km) }
 
 fn dome_height(hill: Hill, at: Vector) -> F64 {
   inside = max(1.0 - (at - summit(hill)).length_squared() / hill.radius_km.powi(2), 0.0)
