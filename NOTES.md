@@ -10,6 +10,16 @@
   ground. The answer shows both.
 - **How wrong is "misleading"?** 5 dB of rain, which is one legend color, or 5 m/s of wind, against
   the truth at the ground.
+- **Is a crosswind misleading where the display doesn't read calm?** Taken as no. The wind display is
+  judged as what it says it is, the speed along the beam. So a reading of 2-6 m/s "can be trusted" in
+  a 50 m/s wind that blows across the beam, as in the landfall example's eyewall.
+- **Should a steep tilt have a mark of its own?** Taken as no. A beam at 45 degrees reads 71% of a
+  level wind even at the ground, and the answer calls that "beam too high".
+- **Must the pictures match even after a kill?** Taken as no. A kill between the three renames that
+  end a run leaves some old pictures and some new, until the next run. Removing the old ones first
+  would prevent that, but a failed save could then lose them.
+- **Must a later version make the same pictures?** Taken as no. Mending the storm or the beam changes
+  them, so make a lost answer with the version that made its displays, or make all three again.
 - **Is there any sound?** The spec names WAV as the format for sound, but describes none, so none is
   made.
 
@@ -27,18 +37,18 @@
 - An echo under 10 dBZ is "no echo", and gives no wind. A reading of up to 2 m/s is "calm".
 - A place gets one mark for rain and one for wind. Wrapping comes before any other fault of a wind
   reading. Otherwise the mark names the cause that adds most to the error.
-- A crosswind is marked only where the display reads calm. Elsewhere the wind display is judged as
-  what it says it is, the speed along the beam.
 - The answer's maps of the true rain and the true ground wind aren't displays, so they show the
   weather behind hills and out of range too.
 - The answer draws a hill at least three pixels wide, though the track and the rings may cover it.
 - Range rings and the radar's cross may cover a reading, but never missing data or the mark of a
   misleading area. They, the lettering and the page are all in the legend.
 - A sweep is 720 rays of 400 gates, on a map of 600 pixels. Range is measured along the ground.
+- A pixel shows its nearest ray and gate, so rain that's thinner than those can be missed. The answer
+  marks that as "beam too wide".
 - A hill hides a part of a ray if it hides that part anywhere in the ray's half degree. So even the
   thinnest hill casts a shadow, and a shadow can be up to half a degree too wide on each side.
-- Speed along the beam follows the tilt of the beam's middle, so a beam at 45 degrees reads 71% of a
-  level wind. Only the part of the beam that clears the hills counts toward it.
+- Speed along the beam follows the tilt of the beam's middle. Only the part of the beam that clears
+  the hills counts toward it.
 - Above 4.8 km the rain is ice, which gives an echo but doesn't weaken the beam.
 - Hills don't change the weather or send back echoes. The sea blocks nothing: a part of the beam that
   dips to it skims along it.
@@ -46,4 +56,4 @@
   own hour, it's already on the next leg.
 - An unknown name in a scene is refused.
 - A run replaces the pictures of the same format in its folder, but never the scene file. Runs into
-  one folder take turns to save. A kill in the middle of saving can leave pictures from different runs.
+  one folder take turns to save.
