@@ -1,27 +1,9 @@
 # Notes
 
 ## Open questions about the spec
-- **Is the shadow behind heavy rain "blocked"?** Taken as no. Only hills block. A beam that rain has
-  worn out shows "no echo", as on a real radar, and the answer marks the place as weakened.
-- **How much of the beam has to be hidden?** More than half. Where a hill hides less, an echo is
-  still shown, but silence is shown as missing data, since the radar can't vouch for it.
-- **What is a reading's "true speed along the beam"?** The wind toward or away from the radar,
-  averaged over the rain that sends the echo back, at the beam's height. It isn't the wind at the
-  ground. The answer shows both.
-- **How wrong is "misleading"?** 5 dB of rain, which is one legend color, or 5 m/s of wind, against
-  the truth at the ground.
 - **Is a crosswind misleading where the display doesn't read calm?** Taken as no. The wind display is
   judged as what it says it is, the speed along the beam. So a reading of 2-6 m/s "can be trusted" in
   a 50 m/s wind that blows across the beam, as in the landfall example's eyewall.
-- **Should a steep tilt have a mark of its own?** Taken as no. A beam at 45 degrees reads 71% of a
-  level wind even at the ground, and the answer calls that "beam too high".
-- **Must the pictures match even after a kill?** Taken as no. A kill between the three renames that
-  end a run leaves some old pictures and some new, until the next run. Removing the old ones first
-  would prevent that, but a failed save could then lose them.
-- **Must a later version make the same pictures?** Taken as no. Mending the storm or the beam changes
-  them, so make a lost answer with the version that made its displays, or make all three again.
-- **Is there any sound?** The spec names WAV as the format for sound, but describes none, so none is
-  made.
 
 ## Rules that must always hold
 1. A blocked or out-of-range area is shown as missing data, never as calm weather.
@@ -32,6 +14,18 @@
 5. The same scene and hour always give the same pictures, so I can make a lost answer again.
 
 ## Other rules that a user would notice
+- Only hills block. A beam that rain has worn out shows "no echo", as on a real radar, and the answer
+  marks the place as weakened.
+- A beam is blocked when more than half of it is hidden. One that's up to half hidden shows its
+  reading, even a calm one, but its silence is shown as missing data, since the radar can't vouch
+  for it.
+- A reading's "true speed along the beam" is the wind toward or away from the radar, averaged over
+  the rain that sends the echo back, at the beam's height. It isn't the wind at the ground. The answer
+  shows both.
+- A display misleads once it's off by 5 dB of rain, which is one legend color, or by 5 m/s of wind,
+  against the truth at the ground.
+- A steep tilt has no mark of its own. A beam at 45 degrees reads 71% of a level wind even at the
+  ground, and the answer calls that "beam too high".
 - Rain and speeds, including the wind limit, are rounded to tenths before they're compared. A speed
   that equals the limit isn't wrapped.
 - An echo under 10 dBZ is "no echo", and gives no wind. A reading of up to 2 m/s is "calm".
@@ -57,3 +51,8 @@
 - An unknown name in a scene is refused.
 - A run replaces the pictures of the same format in its folder, but never the scene file. Runs into
   one folder take turns to save.
+- A kill between the three renames that end a run leaves some old pictures and some new, until the
+  next run.
+- A later version needn't make the same pictures. So make a lost answer with the version that made
+  its displays, or make all three again.
+- No sound is made. The spec names WAV as the format for sound, but describes none.
