@@ -43,3 +43,17 @@ test "the true speeds are past the limit just where the marks say wrapped" {
     }
   }
 }
+
+// The mark that's drawn at this many km east and north of the radar.
+fn wind_mark_at(scan: Scan, east_km: F64, north_km: F64) -> Swatch {
+  pixels_per_km = 300.0 / scan.site.radar.range_km
+  x = (300.0 + east_km * pixels_per_km).to_int() else panic("it's on the map")
+  y = (300.0 - north_km * pixels_per_km).to_int() else panic("it's on the map")
+  map_swatch(:wind_marks, scan, x, y)
+}
+
+test "an eyewall that reads as a breeze is marked as a crosswind" {
+  scan = scan_of(landfall())
+  expect wind_mark_at(scan, 77.5, -48.5) == :mark(:crosswind)
+  expect wind_mark_at(scan, 70.5, -75.5) == :mark(:wrapped)
+}
