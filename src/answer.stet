@@ -72,7 +72,12 @@ pub fn wind_mark(spot: Spot, limit: Limit) -> Mark {
       and (shown.abs() > 20 or spot.truth.speed < 70)
   }
 
-  // Nor is a good reading ever marked.
+  // The wind at the ground is at most twice an unmarked reading, or less than 5 m/s above it.
+  claim if result == :trustworthy and read_gate(spot.gate, limit) is :echo(_, shown) {
+    spot.truth.speed <= 2 * shown.abs() or spot.truth.speed < shown.abs() + 50
+  }
+
+  // A good reading is never marked.
   claim if read_gate(spot.gate, limit) is :echo(_, shown) {
     match result {
       :too_wide | :too_high => (shown - spot.truth.along).abs() >= 50

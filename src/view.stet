@@ -1,5 +1,6 @@
 // The maps that can be drawn of a scan: each one's legend, and the swatch that it gives a spot.
 import ./answer { rain_mark, wind_mark }
+import ./beam { Tenths }
 import ./layout
 import ./palette { Mark, RainLevel, Shade, Swatch }
 import ./reading { Limit, is_blocked, read_gate, wrap }
@@ -148,6 +149,13 @@ pub proof fn wind_marks_match_the_maps(scan: Scan, x: Pixel, y: Pixel) {
   // Nobody is told to trust a calm where the wind at the ground is 10 m/s or more.
   claim if shown == :calm and marked == :mark(:trustworthy) {
     View.ground_wind.swatch(scan, x, y) is :speed(0)
+  }
+
+  // Nor any color whose speeds are all under half of those of the ground wind's color.
+  claim if marked == :mark(:trustworthy) and View.ground_wind.swatch(scan, x, y) is :speed(shade) {
+    any speed: Tenths {
+      is_wind_color(shown, speed, scan.limit) and 2 * speed.abs() >= 100 * shade
+    }
   }
 }
 

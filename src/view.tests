@@ -1,4 +1,4 @@
-import ./beam { Tenths, tenths }
+import ./beam { tenths }
 
 // The map's own entries, without the three that every page has.
 fn labels_of(view: View) -> Text {

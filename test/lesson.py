@@ -73,6 +73,13 @@ def check_wind(shown, truth, mark, along):
         assert (mark == "wrapped") == (abs(along) > LIMIT)
 
 
+def check_trust(shown, mark, ground_speed):
+    """A student who takes a trusted color at its fastest never misses most of the wind."""
+    if mark == "can be trusted":
+        fastest = max(map(abs, span(shown)))
+        assert ground_speed - 0.06 <= max(2 * fastest, fastest + 5)
+
+
 scan(SCENE, "lesson", options=["--hour", "5"])
 answer = read_ppm("lesson/answer.ppm")
 pages = [Page(read_ppm("lesson/rain.ppm")), Page(read_ppm("lesson/wind.ppm"))]
@@ -89,7 +96,8 @@ for row, column, east, north in places(RANGE_KM):
             assert [rain_mark, wind_mark] == ["out of range"] * 2
         if ground_wind == "radar and rings":
             continue
-        assert covers(ground_wind, math.hypot(*wind_at(east, north, 0)), 0.06)
+        ground_speed = math.hypot(*wind_at(east, north, 0))
+        assert covers(ground_wind, ground_speed, 0.06)
         if distance > RANGE_KM:
             continue
 
@@ -103,6 +111,7 @@ for row, column, east, north in places(RANGE_KM):
         along = (eastward * east + northward * north) / distance * math.cos(TILT)
         check_rain(rain, true_rain, rain_mark, from_center)
         check_wind(wind, true_speed, wind_mark, along)
+        check_trust(wind, wind_mark, ground_speed)
         marks_seen |= {rain_mark, wind_mark}
     except AssertionError:
         print(f"At {east:.2f} km east and {north:.2f} km north, the maps say {labels}")
