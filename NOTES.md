@@ -1,9 +1,7 @@
 # Notes
 
 ## Open questions about the spec
-- **Is a crosswind misleading where the display doesn't read calm?** Taken as no. The wind display is
-  judged as what it says it is, the speed along the beam. So a reading of 2-6 m/s "can be trusted" in
-  a 50 m/s wind that blows across the beam, as in the landfall example's eyewall.
+None.
 
 ## Rules that must always hold
 1. A blocked or out-of-range area is shown as missing data, never as calm weather.
@@ -12,6 +10,8 @@
    limit, and it marks every such reading.
 4. The answer marks every misleading area: where it leaves a place unmarked, I can trust the display.
 5. The same scene and hour always give the same pictures, so I can make a lost answer again.
+6. Where the answer says that a wind reading can be trusted, the wind at the ground is at most twice
+   the reading, or less than 5 m/s above it.
 
 ## Other rules that a user would notice
 - Only hills block. A beam that rain has worn out shows "no echo", as on a real radar, and the answer
@@ -24,13 +24,15 @@
   shows both.
 - A display misleads once it's off by 5 dB of rain, which is one legend color, or by 5 m/s of wind,
   against the truth at the ground.
+- A wind reading also misleads, as a crosswind, where its size is both less than half of the whole
+  ground wind and at least 5 m/s short of it. Exactly half isn't marked, and exactly 5 short is.
 - A steep tilt has no mark of its own. A beam at 45 degrees reads 71% of a level wind even at the
   ground, and the answer calls that "beam too high".
 - Rain and speeds, including the wind limit, are rounded to tenths before they're compared. A speed
   that equals the limit isn't wrapped.
 - An echo under 10 dBZ is "no echo", and gives no wind. A reading of up to 2 m/s is "calm".
 - A place gets one mark for rain and one for wind. Wrapping comes before any other fault of a wind
-  reading. Otherwise the mark names the cause that adds most to the error.
+  reading, and a crosswind comes last. Otherwise the mark names the cause that adds most to the error.
 - The answer's maps of the true rain and the true ground wind aren't displays, so they show the
   weather behind hills and out of range too.
 - The answer draws a hill at least three pixels wide, though the track and the rings may cover it.

@@ -2,7 +2,6 @@
 import ./beam { Gate }
 import ./palette { Mark }
 import ./reading { Limit, is_blocked, read_gate, weakest_echo }
-import ./scales { calm_speed }
 import ./scan { Spot, Truth }
 
 // A display misleads once it's off by 5 dB, which is one color, or by 5 m/s.
@@ -77,11 +76,13 @@ pub fn wind_mark(spot: Spot, limit: Limit) -> Mark {
     spot.truth.speed <= 2 * shown.abs() or spot.truth.speed < shown.abs() + 50
   }
 
-  // A good reading is never marked.
+  // A good reading is never marked, and a crosswind never takes the place of another fault.
   claim if read_gate(spot.gate, limit) is :echo(_, shown) {
     match result {
       :too_wide | :too_high => (shown - spot.truth.along).abs() >= 50
-      :crosswind => shown.abs() <= 20 and spot.truth.speed >= shown.abs() + 50
+      :crosswind => (shown - spot.truth.along).abs() < 50
+        and spot.truth.speed > 2 * shown.abs()
+        and spot.truth.speed >= shown.abs() + 50
       else => result is :trustworthy | :wrapped
     }
   }
@@ -118,8 +119,9 @@ fn unwrapped_mark(gate: Gate, truth: Truth) -> Mark {
     ])
   }
 
+  // The reading is right along the beam, but most of the wind may blow across it.
   shown = gate.true_speed.abs()
-  if shown <= calm_speed and truth.speed - shown >= wind_tolerance {
+  if 2 * shown < truth.speed and truth.speed - shown >= wind_tolerance {
     :crosswind
   } else {
     :trustworthy

@@ -47,10 +47,38 @@ test "a wind at the limit isn't wrapped, and one just over it is" {
 }
 
 test "a strong wind isn't wrapped if the beam crosses it, or passes above it" {
-  expect wind_case(100, 600, 100, 100) == :trustworthy
+  expect wind_case(100, 600, 100, 100) == :crosswind
   expect wind_case(10, 600, 10, 10) == :crosswind
   expect wind_case(400, 400, 390, 200) == :too_high
   expect wind_case(300, 300, 210, 200) == :too_wide
+}
+
+test "a crosswind reads under half of the wind, and at least 5 m/s short of it" {
+  cases: List<(Tenths, Tenths, Mark)> = [
+    (100, 200, :trustworthy),
+    (100, 201, :crosswind),
+    (30, 79, :trustworthy),
+    (30, 80, :crosswind),
+    (50, 100, :trustworthy),
+    (49, 99, :crosswind),
+    (0, 49, :trustworthy),
+    (0, 50, :crosswind),
+  ]
+
+  for (size, speed, mark) in cases {
+    for shown in [size, -size] { expect wind_case(shown, speed, shown, shown) == mark }
+  }
+}
+
+test "a crosswind is judged by the reading, and not by the true wind along the beam" {
+  expect wind_case(120, 200, 120, 90) == :crosswind
+  expect wind_case(90, 200, 90, 120) == :trustworthy
+}
+
+test "every other fault comes before a crosswind" {
+  expect wind_case(261, 900, 261, 261) == :wrapped
+  expect wind_case(150, 900, 150, 100) == :too_high
+  expect wind_case(150, 900, 100, 100) == :too_wide
 }
 
 test "a true calm is trustworthy, and a gale that wraps to zero isn't" {

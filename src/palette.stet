@@ -18,7 +18,7 @@ pub table Mark   | color: u32 | label: Str {
   too_high       | 0x4aa3f0   | "beam too high"
   too_wide       | 0xffd83d   | "beam too wide"
   wrapped        | 0xe64fd8   | "wrapped"
-  crosswind      | 0x7ef0d0   | "crosswind, not calm"
+  crosswind      | 0x7ef0d0   | "crosswind, reads low"
   unseen         | 0x565c78   | "no echo, wind unseen"
 }
 

@@ -31,7 +31,7 @@ fn shown(tenths: Int) -> Text {
 }
 
 // Up to 2 m/s either way is shown as calm.
-pub const calm_speed = 20
+const calm_speed = 20
 
 pub data WindScale { limit: Limit }
 

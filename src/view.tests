@@ -41,7 +41,7 @@ test "each mark has the name that the README explains" {
     (:too_high, "beam too high"),
     (:too_wide, "beam too wide"),
     (:wrapped, "wrapped"),
-    (:crosswind, "crosswind, not calm"),
+    (:crosswind, "crosswind, reads low"),
     (:unseen, "no echo, wind unseen"),
   ]
 

@@ -117,4 +117,6 @@ for row, column, east, north in places(RANGE_KM):
         print(f"At {east:.2f} km east and {north:.2f} km north, the maps say {labels}")
         raise
 
-assert marks_seen >= {"can be trusted", "weakened by rain", "wrapped", "no echo, wind unseen"}
+assert marks_seen >= {
+    "can be trusted", "weakened by rain", "wrapped", "crosswind, reads low", "no echo, wind unseen",
+}
