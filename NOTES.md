@@ -12,6 +12,7 @@ None.
 5. The same scene and hour always give the same pictures, so I can make a lost answer again.
 6. Where the answer says that a wind reading can be trusted, the wind at the ground is at most twice
    the reading, or less than 5 m/s above it.
+7. Every letter and number on a picture is drawn as itself.
 
 ## Other rules that a user would notice
 - Only hills block. A beam that rain has worn out shows "no echo", as on a real radar, and the answer
@@ -30,6 +31,7 @@ None.
   ground, and the answer calls that "beam too high".
 - Rain and speeds, including the wind limit, are rounded to tenths before they're compared. A speed
   that equals the limit isn't wrapped.
+- A caption rounds the hour and the beam's angles to two decimals.
 - An echo under 10 dBZ is "no echo", and gives no wind. A reading of up to 2 m/s is "calm".
 - A place gets one mark for rain and one for wind. Wrapping comes before any other fault of a wind
   reading, and a crosswind comes last. Otherwise the mark names the cause that adds most to the error.

@@ -7,11 +7,15 @@ from pages import MAP_LEFT, MAP_SIZE, MAP_TOP, PAPER, Page, example, places, rea
 MAP_BOTTOM = MAP_TOP + MAP_SIZE
 
 
-def check_titles_and_captions():
-    scan(example("landfall"), "later", options=["--hour", "2.5"])
+def landfall_pages(hour):
+    scan(example("landfall"), "later", options=["--hour", hour])
     answer = read_ppm("later/answer.ppm")
     pages = [Page(read_ppm("later/rain.ppm")), Page(read_ppm("later/wind.ppm"))]
-    pages += [Page(answer, column, row) for row in range(3) for column in range(2)]
+    return pages + [Page(answer, column, row) for row in range(3) for column in range(2)]
+
+
+def check_titles_and_captions():
+    pages = landfall_pages("2.5")
     assert [page.title for page in pages] == [
         "Rain display, in dBZ", "Wind display, in m/s along the beam",
         "Where the rain display misleads", "Where the wind display misleads",
@@ -21,6 +25,25 @@ def check_titles_and_captions():
     for page in pages:
         assert page.caption == "Hour 2.5, C band, 1.6 deg beam at 0.9 deg, wind limit 26 m/s"
         assert list(page.labels.values())[-3:] == ["radar and rings", "lettering", "page"]
+
+
+def check_hour_by_eye():
+    """This one doesn't read by the program's font."""
+    for page in landfall_pages("3"):
+        assert [
+            "".join(" " if color == PAPER else "#" for color in row[MAP_LEFT:MAP_LEFT + 82:2])
+            for row in page.rows[52:70:2]
+        ] == [
+            "#   #                          ###       ",
+            "#   #                         #   #      ",
+            "#   #  ###  #   # # ##            #      ",
+            "##### #   # #   # ##  #         ##       ",
+            "#   # #   # #   # #               #      ",
+            "#   # #   # #  ## #           #   #      ",
+            "#   #  ###   ## # #            ###    #  ",
+            "                                      #  ",
+            "                                     #   ",
+        ]
 
 
 def check_axes_and_rings():
@@ -59,4 +82,5 @@ def check_axes_and_rings():
 
 
 check_titles_and_captions()
+check_hour_by_eye()
 check_axes_and_rings()
