@@ -1,10 +1,14 @@
 # Notes
 
 ## Open questions about the spec
-None.
+1. May a pin cover part of an axis's tick? A whole ring at the map's west or south edge has to cross
+   any tick that's there. For now it does, and the tick's outer end and its number still show.
+2. On the map of track and hills, do those "cover" a place's pixel? For now they count as what that
+   map shows, so a place on a hill has the hill's color and not the beam height's.
 
 ## Rules that must always hold
-1. A blocked or out-of-range area is shown as missing data, never as calm weather.
+1. A blocked or out-of-range area is shown as missing data, never as calm weather. That holds under a
+   pin and in the key too.
 2. Every pixel of a display is exactly one of the colors in its legend, and no two entries share one.
 3. The answer marks a wind reading as wrapped only when its true speed along the beam exceeds the
    limit, and it marks every such reading.
@@ -13,6 +17,12 @@ None.
 6. Where the answer says that a wind reading can be trusted, the wind at the ground is at most twice
    the reading, or less than 5 m/s above it.
 7. Every letter and number on a picture is drawn as itself.
+8. The key agrees with the pictures: each reading and truth fits its pixel's color, and each mark is
+   the answer's.
+9. Each pin is whole, and overlaps no other pin or lettering. On a map with pins, nothing covers a
+   place's pixel or the eight around it.
+10. A run that fails prints no key. A run with no places prints nothing, and its pictures have no
+    trace of pins, even in a legend.
 
 ## Other rules that a user would notice
 - Only hills block. A beam that rain has worn out shows "no echo", as on a real radar, and the answer
@@ -39,7 +49,16 @@ None.
   weather behind hills and out of range too.
 - The answer draws a hill at least three pixels wide, though the track and the rings may cover it.
 - Range rings and the radar's cross may cover a reading, but never missing data or the mark of a
-  misleading area. They, the lettering and the page are all in the legend.
+  misleading area, and they stop at a pin. They, the lettering and the page are all in the legend.
+- A pin's letter is always to the right of its ring. At the map's edge, a pin runs into the margin.
+- A pin has the colors of the lettering and the page. Each of its pixels that lies over missing data
+  has one of two grays instead. A map that can show missing data lists those whenever it has pins.
+- A place on the map's west or south edge is on the map, and one on its east or north edge isn't.
+  A place within a hundredth of a micrometer of a line between pixels is on that line.
+- A refusal names every place that's off the map, and every pair that's too close.
+- To `--quiz`, "beam too high" for rain and for wind are different marks, and so is "beam too wide".
+  A place has the marks of its own pixel. A pick's five by five pixels are all on the map.
+- If the key can't be printed, the run fails, though its pictures stay saved.
 - A sweep is 720 rays of 400 gates, on a map of 600 pixels. Range is measured along the ground.
 - A pixel shows its nearest ray and gate, so rain that's thinner than those can be missed. The answer
   marks that as "beam too wide".
