@@ -8,6 +8,7 @@ import io
 import ./beam { Site }
 import ./panel
 import ./picture { Picture }
+import ./places
 import ./ppm
 import ./scan { Scan }
 import ./scene { Hour, Scene }
@@ -76,6 +77,10 @@ fn main() -> u8 {
   options = cli.read<Options>("storm-radar") catch e { return cli.report(e) }
   source = io.read(options.scene_file.path()) catch e { return io.report(2, "storm-radar: {e}") }
   subject = scene.parse(source) catch e {
+    return io.report(1, "storm-radar: {options.scene_file}: {e}")
+  }
+
+  _ = places.locate(subject.places, subject.radar) catch e {
     return io.report(1, "storm-radar: {options.scene_file}: {e}")
   }
 

@@ -86,3 +86,40 @@ test "two runs into one folder leave the pictures of just one" with scenarios {
     check_concurrent("first", "second")
   })
 }
+
+// It rains everywhere, in a wind of 20 m/s from the west. Each pixel is 0.1 km.
+const drizzle_source: Str = `
+  {
+    "storm": {
+      "eye": {"radius_km": 1, "wall_width_km": 2, "wall_dbz": 35},
+      "shield": {"radius_km": 1000, "dbz": 35},
+      "winds": {"max_mps": 0},
+      "track": [
+        {"hour": 0, "east_km": -100, "north_km": 0}, {"hour": 1, "east_km": -28, "north_km": 0}
+      ]
+    },
+    "radar": {
+      "east_km": 10, "north_km": -5, "elevation_deg": 0, "range_km": 30, "wavelength": "s",
+      "wind_limit_mps": 20
+    }
+  }
+  `
+
+// Adds places, each as its km east and north, to a scene.
+fn with_places(source: Str, given: [(F64, F64)]) -> Text {
+  listed = given.map(((east, north)) => "\{\"east_km\": {east}, \"north_km\": {north}}")
+  source.replace(`"radar"`, "\"places\": [{listed.join(", ")}], \"radar\"")
+}
+
+test "a place that's too close or off the map is named, and nothing is saved" with scenarios {
+  (second, fault) = each(
+    ((26.95, -3.05), "places A and B must be at least 20 pixels apart"),
+    ((40.0, -5.0), "place B is off the map"),
+  )
+
+  with_scene(with_places(drizzle_source, [(25.05, -4.95), second]), () => {
+    expect run_command("scene.json --out lesson")
+      == CommandResult { exit_code: 1, stderr: "storm-radar: scene.json: {fault}\n" }
+    for name in ["rain", "wind", "answer"] { expect read_file("lesson/{name}.svg") is none }
+  })
+}

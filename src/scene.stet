@@ -8,7 +8,7 @@ pub type Length = F64 where 0.1 <= it <= 1000.0, "must be 0.1 to 1000"
 pub type Reflectivity = F64 where 0.0 <= it <= 70.0, "must be 0 to 70"
 pub type Hour = F64 where 0.0 <= it <= 1000.0, "must be 0 to 1000"
 
-pub data Scene { storm: Storm, radar: Radar, hills: List<Hill> = [] }
+pub data Scene { storm: Storm, radar: Radar, hills: List<Hill> = [], places: GivenPlaces = [] }
 
 pub data Storm {
   eye: Eye,
@@ -93,6 +93,11 @@ pub type Wavelength = s | c | x
 pub data Hill { east_km: Coordinate, north_km: Coordinate, height_m: HillHeight, radius_km: Length }
 
 pub type HillHeight = F64 where 0.0 <= it <= 9000.0, "must be 0 to 9000"
+
+// A place to ask about. Its bounds are the map's, which `places.locate` checks.
+pub data Place { east_km: F64, north_km: F64 }
+
+pub type GivenPlaces = List<Place> where it.size <= 15, "can have at most 15, so P is one too many"
 
 pub Scene is Json
 

@@ -47,3 +47,12 @@ test "a track has to be one that a storm could follow" {
     == "storm.track: the storm can't move faster than 200 km an hour"
   expect Track.of([]) is none
 }
+
+test "a scene has up to 15 places, and none by default" {
+  expect parse(landfall_source).places.is_empty()
+  place = `{"east_km": 0, "north_km": 0}`
+  fifteen = List.filled(15, place).join(", ")
+  expect complaint(`"hills"`, "\"places\": [{fifteen}], \"hills\"") == "accepted"
+  expect complaint(`"hills"`, "\"places\": [{fifteen}, {place}], \"hills\"")
+    == "places: can have at most 15, so P is one too many"
+}
