@@ -16,17 +16,17 @@ const map_bottom = map_top + map_size
 const legend_left = map_left + map_size + 30
 
 // The map's own square is left blank.
-pub fn draw(view: View, scan: Scan) -> Picture {
+pub fn draw(view: View, scan: Scan, has_pins: Bool) -> Picture {
   claim result.width == page_width and result.height == page_height
-  claim result.legend == view.legend()
+  claim result.legend == view.legend(has_pins)
 
   blank = List.filled(page_width * page_height, Swatch.paper)
-  var page = Picture(page_width, page_height, view.legend(), blank)
+  var page = Picture(page_width, page_height, view.legend(has_pins), blank)
   page.write(view.title, map_left, 14, dot: 3)
   page.write(caption(scan.weather.hour, scan.site.radar), map_left, 52)
   draw_axes(edit page, scan.site.radar.range_km)
   scale = WindScale { limit: scan.limit }
-  for row, swatch in view.legend() {
+  for row, swatch in view.legend(has_pins) {
     draw_entry(edit page, row, swatch, view.label(swatch, scale))
   }
 
@@ -82,7 +82,10 @@ fn draw_entry(edit page: Picture, row: Int, swatch: Swatch, text: Str) {
   page.write(text, legend_left + 42, top + 3)
 }
 
-test "any radar's caption and axes fit on the page" (hour: scene.Hour, radar: Radar) {
+test "any radar's caption and axes fit on the page, clear of any pin" (
+  hour: scene.Hour,
+  radar: Radar,
+) {
   expect map_left + text_width(caption(hour, radar)) <= page_width
   var page = Picture(
     page_width,
@@ -92,11 +95,19 @@ test "any radar's caption and axes fit on the page" (hour: scene.Hour, radar: Ra
   )
   page.write(caption(hour, radar), map_left, 52)
   draw_axes(edit page, radar.range_km)
+
+  // No lettering is as near to the map as its ticks, or as a pin can reach.
+  for y in map_top - 12..=map_bottom + 6 {
+    for x in map_left - 7..=map_left + map_size + 15 {
+      is_by_ticks = map_left - 6 <= x <= map_left + map_size and map_top - 1 <= y < map_bottom + 6
+      expect is_by_ticks or page.pixels[y * page_width + x] == :paper
+    }
+  }
 }
 
 test "every legend fits on the page, whatever the limit" {
   view = each(View.all)
-  legend = view.legend()
+  legend = view.legend(has_pins: each(false, true))
   expect map_top + 23 * legend.size <= page_height
   for limit in 50..=2500 {
     for swatch in legend {

@@ -8,7 +8,7 @@ import io
 import ./beam { Site }
 import ./panel
 import ./picture { Picture }
-import ./places
+import ./places { Places }
 import ./ppm
 import ./scan { Scan }
 import ./scene { Hour, Scene }
@@ -43,12 +43,13 @@ fn output_of(name: Str, picture: Picture, format: Format) -> Output {
 
 // Returns none if the track doesn't cover that hour. No port may be used, so neither the clock nor
 // a random number can keep a lost answer from being made again.
-fn outputs_of(subject: Scene, hour: Hour, format: Format) -> List<Output>? uses nothing {
+fn outputs_of(subject: Scene, given: Places, hour: Hour, format: Format) -> List<Output>?
+    uses nothing {
   scan = Scan(Site(subject.radar, subject.hills), try Weather.at_hour(subject.storm, hour))
   [
-    output_of("rain", panel.draw(:rain, scan), format),
-    output_of("wind", panel.draw(:wind, scan), format),
-    output_of("answer", panel.draw_answer(scan), format),
+    output_of("rain", panel.draw(:rain, scan, given), format),
+    output_of("wind", panel.draw(:wind, scan, given), format),
+    output_of("answer", panel.draw_answer(scan, given), format),
   ]
 }
 
@@ -80,12 +81,12 @@ fn main() -> u8 {
     return io.report(1, "storm-radar: {options.scene_file}: {e}")
   }
 
-  _ = places.locate(subject.places, subject.radar) catch e {
+  given = places.locate(subject.places, subject.radar) catch e {
     return io.report(1, "storm-radar: {options.scene_file}: {e}")
   }
 
   track = subject.storm.track
-  outputs = outputs_of(subject, options.hour else track[0].hour, options.format) else {
+  outputs = outputs_of(subject, given, options.hour else track[0].hour, options.format) else {
     last = track[track.size - 1].hour
     return io.report(2, "storm-radar: --hour must be on the track, from {track[0].hour} to {last}")
   }

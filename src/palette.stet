@@ -27,6 +27,8 @@ pub type Swatch =
   | ink
   | guide
   | missing
+  | missing_stroke
+  | missing_halo
   | no_echo
   | rain(RainLevel)
   | calm
@@ -63,6 +65,9 @@ const height_colors: [u32; 10] = [
   0xbedcf0,
 ]
 
+// A pin has its own grays for where it lies over missing data, so that it hides none.
+pub spec fn Swatch.says_missing(self) -> Bool { self is :missing | :missing_stroke | :missing_halo }
+
 // As 0xrrggbb.
 pub fn Swatch.color(self) -> u32 {
   match self {
@@ -70,6 +75,8 @@ pub fn Swatch.color(self) -> u32 {
     :ink => 0x22262e
     :guide => 0xdde4f0
     :missing => 0x85858c
+    :missing_stroke => 0x3e3e44
+    :missing_halo => 0xcfcfd4
     :no_echo => 0x0d1326
     :rain(level) => rain_colors[level]
     :calm => 0xfaf6dc

@@ -3,54 +3,61 @@ import ./answer { rain_mark, wind_mark }
 import ./frame { map_left, map_top, page_height, page_width, ring_step }
 import ./palette { Mark, Swatch }
 import ./picture { Picture }
+import ./pin
+import ./places { Places }
 import ./plane { bearing_of }
 import ./reading { is_blocked }
 import ./scan { Pixel, Scan, map_size, offset_of }
 import ./view { View }
 
 // Three rows of two maps: the marks, the truth to set beside the displays, and what lies behind it.
-pub fn draw_answer(scan: Scan) -> Picture {
+// The maps of marks have no pins, which would hide some.
+pub fn draw_answer(scan: Scan, places: Places) -> Picture {
   claim result.width == 2 * page_width and result.height == 3 * page_height
-  claim result.holds(draw(:rain_marks, scan), 0, 0)
-  claim result.holds(draw(:wind_marks, scan), page_width, 0)
-  claim result.holds(draw(:true_rain, scan), 0, page_height)
-  claim result.holds(draw(:unwrapped, scan), page_width, page_height)
-  claim result.holds(draw(:layout, scan), 0, 2 * page_height)
-  claim result.holds(draw(:ground_wind, scan), page_width, 2 * page_height)
+  claim result.holds(draw(:rain_marks, scan, []), 0, 0)
+  claim result.holds(draw(:wind_marks, scan, []), page_width, 0)
+  claim result.holds(draw(:true_rain, scan, places), 0, page_height)
+  claim result.holds(draw(:unwrapped, scan, places), page_width, page_height)
+  claim result.holds(draw(:layout, scan, places), 0, 2 * page_height)
+  claim result.holds(draw(:ground_wind, scan, places), page_width, 2 * page_height)
 
-  marks = draw(:rain_marks, scan).beside(draw(:wind_marks, scan))
-  truth = draw(:true_rain, scan).beside(draw(:unwrapped, scan))
-  setting = draw(:layout, scan).beside(draw(:ground_wind, scan))
+  marks = draw(:rain_marks, scan, []).beside(draw(:wind_marks, scan, []))
+  truth = draw(:true_rain, scan, places).beside(draw(:unwrapped, scan, places))
+  setting = draw(:layout, scan, places).beside(draw(:ground_wind, scan, places))
   marks.above(truth).above(setting)
 }
 
-pub fn draw(view: View, scan: Scan) -> Picture {
+pub fn draw(view: View, scan: Scan, places: Places) -> Picture {
   claim result.width == page_width and result.height == page_height
-  claim result.legend == view.legend()
+  claim result.legend == view.legend(has_pins: places.size > 0)
 
-  // Each pixel of the map has the color of its own spot, unless a ring or the cross covers it.
+  // Each pixel of the map has the color of its own spot, unless a ring, the cross or a pin covers
+  // it.
   claim every x: Pixel {
-    every y: Pixel { is_drawn_right(view, on_map(result, x, y), scan, x, y) }
+    every y: Pixel {
+      is_drawn_right(view, on_map(result, x, y), scan, x, y)
+        or pin.part_at(places, x, y) is some(:stroke | :halo)
+    }
   }
 
-  // A display shows missing data just where the beam is blocked or doesn't reach.
+  // A display shows missing data just where the beam is blocked or doesn't reach, pin or no pin.
   claim if view is :rain | :wind {
     every x: Pixel {
       every y: Pixel {
-        (on_map(result, x, y) == :missing)
+        on_map(result, x, y).says_missing()
           == (scan.spot(x, y).gate is not some(gate) or is_blocked(gate))
       }
     }
   }
 
   // The answer shows every mark that was found, and no other.
-  claim if view == :rain_marks {
+  claim if view == :rain_marks and places.is_empty() {
     every x: Pixel {
       every y: Pixel { shows(on_map(result, x, y), rain_mark(scan.spot(x, y))) }
     }
   }
 
-  claim if view == :wind_marks {
+  claim if view == :wind_marks and places.is_empty() {
     every x: Pixel {
       every y: Pixel {
         shows(on_map(result, x, y), wind_mark(scan.spot(x, y), scan.limit))
@@ -58,15 +65,18 @@ pub fn draw(view: View, scan: Scan) -> Picture {
     }
   }
 
-  page = frame.draw(view, scan)
+  page = frame.draw(view, scan, has_pins: places.size > 0)
   pixels = List<Swatch>.filled_by(page_width * page_height, at => {
     x = at % page_width - map_left
     y = at / page_width - map_top
     is_on_map = 0 <= x < map_size and 0 <= y < map_size
-    if is_on_map { map_swatch(view, scan, x, y) } else { page.pixels[at] }
+    match pin.part_at(places, x, y) {
+      some(part) => part.over(if is_on_map { view.swatch(scan, x, y) } else { :paper })
+      none => if is_on_map { map_swatch(view, scan, x, y) } else { page.pixels[at] }
+    }
   })
 
-  Picture(page_width, page_height, view.legend(), pixels)
+  Picture(page_width, page_height, page.legend, pixels)
 }
 
 spec fn on_map(page: Picture, x: Int, y: Int) -> Swatch {

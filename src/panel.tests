@@ -1,3 +1,4 @@
+import ./places { Point }
 import ./samples { landfall, pinhole, scan_of }
 import ./scene { Eye, Radar, Scene, Shield, Storm, TrackPoint, Winds }
 
@@ -7,7 +8,7 @@ fn Picture.on_map_at(self, x: Int, y: Int) -> Swatch {
 
 // The example's range is 300 km, so each pixel is 1 km.
 test "rings are dashed at round distances, and stop at missing data" {
-  page = draw(each(View.rain, View.wind), scan_of(landfall()))
+  page = draw(each(View.rain, View.wind), scan_of(landfall()), [])
   expect page.on_map_at(300, 295) == :guide
 
   // Due north, the 200 km ring is nearly level.
@@ -22,7 +23,7 @@ test "rings are dashed at round distances, and stop at missing data" {
 
 test "the examples show every kind of illusion" {
   set_time_limit(120s)
-  pixels = draw_answer(scan_of(landfall())).pixels + draw_answer(scan_of(pinhole())).pixels
+  pixels = draw_answer(scan_of(landfall()), []).pixels + draw_answer(scan_of(pinhole()), []).pixels
   for mark in Mark.all {
     // A box in a legend is 540 pixels.
     boxes = 2 * [View.rain_marks, View.wind_marks].count(view => view.legend().has(:mark(mark)))
@@ -32,7 +33,8 @@ test "the examples show every kind of illusion" {
 
 test "the true speeds are past the limit just where the marks say wrapped" {
   scan = scan_of(landfall())
-  (marks, speeds, display) = (draw(:wind_marks, scan), draw(:unwrapped, scan), draw(:wind, scan))
+  (marks, speeds, display) =
+    (draw(:wind_marks, scan, []), draw(:unwrapped, scan, []), draw(:wind, scan, []))
   for y in 0..map_size {
     for x in 0..map_size {
       speed = speeds.on_map_at(x, y)
@@ -109,4 +111,33 @@ test "a 40 m/s wind that reads low stays too high where a steep tilt takes 5 m/s
   scan = scan_of_west_wind(40.0, Radar { ..level_radar, elevation_deg: 45.0, range_km: 12.0 })
   expect wind_mark_at(scan, 0.78, 2.9) == :mark(:crosswind)
   expect wind_mark_at(scan, 1.94, 2.3) == :mark(:too_high)
+}
+
+test "no range ring or cross covers a place, or the eight pixels around it" {
+  scan = scan_of(landfall())
+  on_guides: Places = [Point { x: 300, y: 299 }, Point { x: 301, y: 200 }]
+  for view in [View.rain, :wind, :true_rain, :unwrapped, :layout, :ground_wind] {
+    page = draw(view, scan, on_guides)
+    for place in on_guides {
+      expect map_swatch(view, scan, place.x, place.y) == :guide
+      for y in place.y - 1..=place.y + 1 {
+        for x in place.x - 1..=place.x + 1 {
+          expect page.on_map_at(x, y) == view.swatch(scan, x, y)
+        }
+      }
+    }
+  }
+}
+
+// One is in the map's corner, and the other's ring is half in a shadow, which runs from 274 to 281.
+test "a pin says missing data at just the pixels where the map under it does" {
+  scan = scan_of(landfall())
+  for view in [View.rain, :layout, :true_rain] {
+    page = draw(view, scan, [Point { x: 0, y: 0 }, Point { x: 279, y: 426 }])
+    expect page.legend.has(:missing_stroke) == (view != :true_rain)
+    expect page.on_map_at(-3, 0) == :ink
+    expect page.on_map_at(3, 0) == if view == :true_rain { :ink } else { :missing_stroke }
+    expect page.on_map_at(276, 426) == if view == :rain { :missing_stroke } else { :ink }
+    expect page.on_map_at(282, 426) == :ink and page.on_map_at(283, 426) == :paper
+  }
 }

@@ -62,17 +62,23 @@ fn marks(own: [Mark]) -> List<Swatch> {
 }
 
 // From top to bottom.
-pub fn View.legend(self) -> List<Swatch> {
+pub fn View.legend(self, has_pins: Bool = false) -> List<Swatch> {
   claim result.has(:guide) and result.has(:ink) and result.has(:paper)
 
+  missing: List<Swatch> = if has_pins {
+    [:missing, :missing_stroke, :missing_halo]
+  } else {
+    [:missing]
+  }
+
   own = match self {
-    :rain => rain_levels() + [:no_echo, :missing]
-    :wind => wind_levels(6) + [:no_echo, :missing]
+    :rain => rain_levels() + [:no_echo] + missing
+    :wind => wind_levels(6) + [:no_echo] + missing
     :rain_marks => marks(rain_marks)
     :wind_marks => marks(wind_marks)
     :true_rain => rain_levels() + [:no_echo]
-    :unwrapped => wind_levels(10) + [:no_echo, :missing]
-    :layout => height_shades() + [:hill, :track, :missing]
+    :unwrapped => wind_levels(10) + [:no_echo] + missing
+    :layout => height_shades() + [:hill, :track] + missing
     :ground_wind => speed_shades()
   }
 
@@ -197,6 +203,8 @@ pub fn View.label(self, swatch: Swatch, scale: WindScale) -> Text {
     :ink => "lettering"
     :guide => "radar and rings"
     :missing => "missing data"
+    :missing_stroke => "missing data, pin"
+    :missing_halo => "missing data, halo"
     :no_echo => if self == :true_rain { "under 10" } else { "no echo" }
     :rain(level) => rain_label(level)
     :calm => "0-2 either way"

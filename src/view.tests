@@ -31,6 +31,13 @@ test "the other legends count down in even steps" {
   expect labels_of(:layout) == "{heights}; hill; track and eye; missing data"
 }
 
+test "pins add two entries to a legend that has missing data, and none to any other" {
+  view = each(View.all)
+  added = view.legend(has_pins: true).filter(swatch => not view.legend().has(swatch))
+  expect added.map(swatch => view.label(swatch, WindScale { limit: 260 })).join("; ")
+    == if view.legend().has(:missing) { "missing data, pin; missing data, halo" } else { "" }
+}
+
 test "each mark has the name that the README explains" {
   names: List<(Mark, Text)> = [
     (:trustworthy, "can be trusted"),

@@ -1,0 +1,40 @@
+// A place's pin: a small ring, with its letter to the right. Both are dark with a light halo, so
+// one or the other stands out on any color.
+import ./font
+import ./palette { Swatch }
+import ./places { Places, Point, letter }
+
+// The window is the inside of the ring, where the map shows through.
+pub type Part = window | stroke | halo
+
+pub fn Part.over(self, under: Swatch) -> Swatch {
+  match self {
+    :window => under
+    :stroke => if under == :missing { :missing_stroke } else { :ink }
+    :halo => if under == :missing { :missing_halo } else { :paper }
+  }
+}
+
+// What a pin has at this pixel, which may be in the margin around the map.
+pub fn part_at(places: Places, x: Int, y: Int) -> Part? {
+  at = try places.find_where(place => is_in_box(x - place.x, y - place.y))
+  part_of(at, x - places[at].x, y - places[at].y)
+}
+
+// Every pin fits in this box around its place. It's no larger than the gap between places, so no
+// two overlap, and it stops short of the lettering around the map, so no pin has to move.
+fn is_in_box(right: Int, down: Int) -> Bool { -4 <= right <= 15 and -11 <= down <= 4 }
+
+// The pin of the place with this index, at a pixel that's so far from that place.
+fn part_of(at: Int, right: Int, down: Int) -> Part? {
+  distance_squared = right * right + down * down
+  if distance_squared <= 5 { return :window }
+  if distance_squared <= 13 { return :stroke }
+  if is_in_letter(at, right - 5, down + 10) { return :stroke }
+  if distance_squared <= 20 or right >= 4 { :halo } else { none }
+}
+
+// Each of the font's dots is two pixels wide, as in the legend.
+fn is_in_letter(at: Int, x: Int, y: Int) -> Bool {
+  font.dots_of(letter(at)).has((x.floor_div(2), y.floor_div(2)))
+}
