@@ -33,7 +33,7 @@ pub fn draw(view: View, scan: Scan, has_pins: Bool) -> Picture {
   page
 }
 
-fn caption(hour: F64, radar: Radar) -> Text {
+pub fn caption(hour: F64, radar: Radar) -> Text {
   [
     "Hour {brief(hour)}",
     "{radar.wavelength.name.upper_ascii()} band",

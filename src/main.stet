@@ -1,11 +1,12 @@
 // storm-radar SCENE --out FOLDER [--hour H] [--format svg|ppm]
 //
-// Scans the scene's storm, and saves the pictures in the folder.
+// Scans the scene's storm, saves the pictures in the folder, and prints the key to any places.
 import cli
 import error
 import file_changes
 import io
 import ./beam { Site }
+import ./key
 import ./panel
 import ./picture { Picture }
 import ./places { Places }
@@ -16,7 +17,7 @@ import ./svg
 import ./weather { Weather }
 
 // Scans an invented hurricane with a simulated radar, and saves the rain and wind displays with an
-// answer that marks where they mislead.
+// answer that marks where they mislead. Prints a key to any lettered places.
 data Options {
   scene_file: cli.File,   // a JSON file that describes the storm, the radar and the hills
   out: cli.File,          // the folder for the pictures, which is made if it's missing
@@ -41,16 +42,20 @@ fn output_of(name: Str, picture: Picture, format: Format) -> Output {
   Output { name: "{name}.{format.name}", bytes }
 }
 
+data Lesson { pictures: List<Output>, key: Text }
+
 // Returns none if the track doesn't cover that hour. No port may be used, so neither the clock nor
 // a random number can keep a lost answer from being made again.
-fn outputs_of(subject: Scene, given: Places, hour: Hour, format: Format) -> List<Output>?
-    uses nothing {
+fn lesson_of(subject: Scene, given: Places, hour: Hour, format: Format) -> Lesson? uses nothing {
   scan = Scan(Site(subject.radar, subject.hills), try Weather.at_hour(subject.storm, hour))
-  [
-    output_of("rain", panel.draw(:rain, scan, given), format),
-    output_of("wind", panel.draw(:wind, scan, given), format),
-    output_of("answer", panel.draw_answer(scan, given), format),
-  ]
+  Lesson {
+    pictures: [
+      output_of("rain", panel.draw(:rain, scan, given), format),
+      output_of("wind", panel.draw(:wind, scan, given), format),
+      output_of("answer", panel.draw_answer(scan, given), format),
+    ],
+    key: key.text_of(scan, given),
+  }
 }
 
 // Every file is written before any takes its name, and runs take turns, so neither a full disk nor
@@ -75,6 +80,10 @@ fn save(path: Path, outputs: [Output], scene_file: Path) {
 }
 
 fn main() -> u8 {
+  // No key is printed for pictures that weren't saved.
+  claim before io.write_stdout(_) { save returned _ }
+  claim never uses Stdout except [io.write_stdout, cli.read, cli.report]
+
   options = cli.read<Options>("storm-radar") catch e { return cli.report(e) }
   source = io.read(options.scene_file.path()) catch e { return io.report(2, "storm-radar: {e}") }
   subject = scene.parse(source) catch e {
@@ -86,14 +95,17 @@ fn main() -> u8 {
   }
 
   track = subject.storm.track
-  outputs = outputs_of(subject, given, options.hour else track[0].hour, options.format) else {
+  lesson = lesson_of(subject, given, options.hour else track[0].hour, options.format) else {
     last = track[track.size - 1].hour
     return io.report(2, "storm-radar: --hour must be on the track, from {track[0].hour} to {last}")
   }
 
-  save(options.out.path(), outputs, options.scene_file.path()) catch e {
+  save(options.out.path(), lesson.pictures, options.scene_file.path()) catch e {
     return io.report(3, "storm-radar: {e}")
   }
+
+  if lesson.key.is_empty() { return 0 }
+  io.write_stdout(lesson.key) catch e { return io.report(3, "storm-radar: the key was lost: {e}") }
 
   0
 }

@@ -22,3 +22,11 @@ expect_exit 2 "$PROGRAM" missing.json --out pictures
 echo '{}' > empty.json
 expect_exit 1 "$PROGRAM" empty.json --out pictures
 grep -q storm err
+
+# A key that can't be printed is an error, but a run with no places has nothing to print.
+if [ -w /dev/full ]; then
+  sed 's/"radar"/"places": [{"east_km": 0, "north_km": 0}], &/' "$examples/landfall.json" > one.json
+  expect_exit 3 sh -c '"$PROGRAM" one.json --out pictures > /dev/full'
+  grep -q 'the key was lost' err
+  expect_exit 0 sh -c '"$PROGRAM" "$0" --out pictures > /dev/full' "$examples/landfall.json"
+fi
