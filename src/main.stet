@@ -1,4 +1,4 @@
-// storm-radar SCENE --out FOLDER [--hour H] [--format svg|ppm]
+// storm-radar SCENE --out FOLDER [--hour H] [--format svg|ppm] [--quiz]
 //
 // Scans the scene's storm, saves the pictures in the folder, and prints the key to any places.
 import cli
@@ -11,6 +11,7 @@ import ./panel
 import ./picture { Picture }
 import ./places { Places }
 import ./ppm
+import ./quiz
 import ./scan { Scan }
 import ./scene { Hour, Scene }
 import ./svg
@@ -23,10 +24,15 @@ data Options {
   out: cli.File,          // the folder for the pictures, which is made if it's missing
   hour: Hour?,            // the hour of the track to scan at (default: its first)
   format: Format = :svg,  // the kind of picture file
+  quiz: Bool,             // add a lettered place for each mark that the scene's places lack
 }
 
 Options is cli.Cli {
-  scene_file as "SCENE", out as "-o --out FOLDER", hour as "--hour H", format as "--format"
+  scene_file as "SCENE",
+  out as "-o --out FOLDER",
+  hour as "--hour H",
+  format as "--format",
+  quiz as "--quiz"
 }
 
 type Format = svg | ppm
@@ -46,15 +52,17 @@ data Lesson { pictures: List<Output>, key: Text }
 
 // Returns none if the track doesn't cover that hour. No port may be used, so neither the clock nor
 // a random number can keep a lost answer from being made again.
-fn lesson_of(subject: Scene, given: Places, hour: Hour, format: Format) -> Lesson? uses nothing {
+fn lesson_of(subject: Scene, given: Places, hour: Hour, format: Format, is_quiz: Bool) -> Lesson?
+    uses nothing {
   scan = Scan(Site(subject.radar, subject.hills), try Weather.at_hour(subject.storm, hour))
+  lettered = if is_quiz { quiz.with_picks(scan, given) } else { given }
   Lesson {
     pictures: [
-      output_of("rain", panel.draw(:rain, scan, given), format),
-      output_of("wind", panel.draw(:wind, scan, given), format),
-      output_of("answer", panel.draw_answer(scan, given), format),
+      output_of("rain", panel.draw(:rain, scan, lettered), format),
+      output_of("wind", panel.draw(:wind, scan, lettered), format),
+      output_of("answer", panel.draw_answer(scan, lettered), format),
     ],
-    key: key.text_of(scan, given),
+    key: key.text_of(scan, lettered),
   }
 }
 
@@ -95,7 +103,8 @@ fn main() -> u8 {
   }
 
   track = subject.storm.track
-  lesson = lesson_of(subject, given, options.hour else track[0].hour, options.format) else {
+  hour = options.hour else track[0].hour
+  lesson = lesson_of(subject, given, hour, options.format, options.quiz) else {
     last = track[track.size - 1].hour
     return io.report(2, "storm-radar: --hour must be on the track, from {track[0].hour} to {last}")
   }

@@ -3,7 +3,7 @@ import server/scenarios {
   CommandResult, check_concurrent, read_file, read_file_bytes, run_command, set_disk_fault,
   write_file,
 }
-import ./samples { landfall_source }
+import ./samples { landfall_source, pinhole_source }
 
 fn with_scene(source: Str, commands: fn()) {
   scenarios.run(main, autostart: false, files: [("scene.json", source)], commands)
@@ -190,5 +190,80 @@ test "a run that can't save its pictures prints no key" with scenarios {
   with_scene(with_places(drizzle_source, [(25.05, -4.95)]), () => {
     run = run_command("scene.json --out scene.json/lesson")
     expect run.exit_code == 3 and run.stdout == ""
+  })
+}
+
+test "a quiz picks its own places" with scenarios {
+  with_scene(landfall_source, () => {
+    expect run_command("scene.json --out lesson --hour 3 --quiz") == CommandResult {
+      stdout: """
+        Hour 3, C band, 1.6 deg beam at 0.9 deg, wind limit 26 m/s
+        A: 98.50 km west, 43.50 km north, beam 2.4 km up
+          rain missing data, ground 45.1: blocked by a hill
+          wind missing data, ground 0.6 toward of 22.2: blocked by a hill
+        B: 69.50 km east, 22.50 km south, beam 1.5 km up
+          rain 25.5, ground 51.3: weakened by rain
+          wind 7.6 toward, unwrapped 59.6 toward, ground 61.7 toward of 61.9: wrapped
+        C: 89.50 km east, 31.50 km south, beam 2.1 km up
+          rain no echo, ground 35.0: weakened by rain
+          wind no echo, ground 44.6 toward of 52.2: no echo, wind unseen
+        D: 17.50 km east, 75.50 km south, beam 1.6 km up
+          rain 29.5, ground 31.8: can be trusted
+          wind 24.1 away, ground 25.2 away of 40.7: can be trusted
+        E: 17.50 km west, 174.50 km south, beam 4.6 km up
+          rain 37.7, ground 45.0: partly blocked
+          wind 1.5 toward, ground 1.3 toward of 20.9: crosswind, reads low
+        F: 213.50 km east, 199.50 km south, beam 9.6 km up
+          rain 23.6, ground 49.7: beam too high
+          wind 9.2 toward, ground 11.5 toward of 21.5: crosswind, reads low
+
+        """,
+    }
+  })
+}
+
+test "a quiz letters its picks after the given places" with scenarios {
+  with_scene(with_places(pinhole_source, [(-60.3, 120.3)]), () => {
+    expect run_command("scene.json --out lesson --quiz") == CommandResult {
+      stdout: """
+        Hour 0, S band, 4 deg beam at 1.5 deg, wind limit 32 m/s
+        A: 60.33 km west, 120.33 km north, beam 4.6 km up
+          rain no echo, ground under 10: can be trusted
+          wind no echo, ground 1.0 away of 3.2: no echo, wind unseen
+        B: 33.67 km east, 171.00 km north, beam 6.4 km up
+          rain 42.9, ground 50.1: beam too high
+          wind 15.1 toward, ground 18.1 toward of 19.2: can be trusted
+        C: 62.33 km west, 137.00 km north, beam 5.3 km up
+          rain 34.7, ground 39.8: beam too high
+          wind 27.5 toward, ground 34.3 toward of 57.4: beam too high
+        D: 75.67 km west, 125.00 km north, beam 5.1 km up
+          rain 40.3, ground 42.5: can be trusted
+          wind 13.5 away, ground 21.2 away of 58.9: beam too wide
+        E: 47.00 km west, 120.33 km north, beam 4.4 km up
+          rain 45.5, ground 48.3: can be trusted
+          wind 20.0 away, unwrapped 44.0 toward, ground 52.1 toward of 67.8: wrapped
+        F: 33.67 km west, 118.33 km north, beam 4.1 km up
+          rain 42.2, ground 45.2: can be trusted
+          wind 29.9 toward, ground 34.2 toward of 44.4: can be trusted
+        G: 53.00 km west, 107.00 km north, beam 4.0 km up
+          rain 44.0, ground 46.8: can be trusted
+          wind 16.6 away, ground 19.5 away of 62.9: crosswind, reads low
+
+        """,
+    }
+  })
+}
+
+test "a quiz on a dry map has one pick, as far north and west as it can be" with scenarios {
+  with_scene(drizzle_source.replace(`"shield": {"radius_km": 1000, "dbz": 35},`, ""), () => {
+    expect run_command("scene.json --out lesson --quiz") == CommandResult {
+      stdout: """
+        Hour 0, S band, 1 deg beam at 0 deg, wind limit 20 m/s
+        A: 1.45 km west, 29.75 km north, beam 0.1 km up
+          rain no echo, ground under 10: can be trusted
+          wind no echo, ground 1.0 toward of 20.0: no echo, wind unseen
+
+        """,
+    }
   })
 }

@@ -5,7 +5,7 @@ import ./weather { Weather }
 import ./scene { Eye, Scene, Shield, Storm, TrackPoint, Winds }
 
 pub const landfall_source: Str = embed "../examples/landfall.json"
-const pinhole_source: Str = embed "../examples/pinhole.json"
+pub const pinhole_source: Str = embed "../examples/pinhole.json"
 
 pub fn pinhole() -> Scene {
   scene.parse(pinhole_source) catch _ { panic("the example is valid") }

@@ -1,0 +1,71 @@
+// Picks a clear example of each mark that the places don't show yet.
+import ./answer { rain_mark, wind_mark }
+import ./palette { Mark }
+import ./places { Places, Point, are_apart }
+import ./scan { Pixel, Scan, map_size }
+
+type Topic = rain(Mark) | wind(Mark) | both_trusted
+
+// In the order that they're picked. With the 15 places of a scene, they use up the alphabet.
+const topics: List<Topic> = [
+  :rain(:weakened),
+  :rain(:too_high),
+  :rain(:too_wide),
+  :rain(:partly_blocked),
+  :rain(:blocked),
+  :wind(:wrapped),
+  :wind(:too_high),
+  :wind(:too_wide),
+  :wind(:crosswind),
+  :wind(:unseen),
+  :both_trusted,
+]
+
+// The picks are lettered by where they are, so that a letter gives nothing away.
+pub fn with_picks(scan: Scan, given: Places) -> Places {
+  require given.size <= 15
+
+  var chosen: List<Point> = given
+  for topic in topics {
+    if chosen.any(place => topic.is_at(scan, place.x, place.y)) { continue }
+    if topic.best_place(scan, chosen) is some(pick) { chosen.push(pick) }
+  }
+
+  given + chosen[given.size..].sorted_by(pick => (pick.y, pick.x))
+}
+
+fn Topic.is_at(self, scan: Scan, x: Pixel, y: Pixel) -> Bool {
+  spot = scan.spot(x, y)
+  match self {
+    :rain(mark) => rain_mark(spot) == mark
+    :wind(mark) => wind_mark(spot, scan.limit) == mark
+    :both_trusted => rain_mark(spot) == :trustworthy and wind_mark(spot, scan.limit) == :trustworthy
+  }
+}
+
+fn Topic.strength(self, scan: Scan, place: Point) -> Int {
+  truth = scan.spot(place.x, place.y).truth
+  if self is :rain(_) { truth.dbz } else { truth.speed }
+}
+
+// A pick is the middle of five by five pixels that all have the mark.
+fn Topic.can_pick(self, scan: Scan, chosen: [Point], place: Point) -> Bool {
+  2 <= place.x < map_size - 2
+    and 2 <= place.y < map_size - 2
+    and every y in place.y - 2..place.y + 3 {
+      every x in place.x - 2..place.x + 3 { @is_at(scan, x, y) }
+    }
+    and chosen.all(other => are_apart(place, other))
+}
+
+// The first of equals is kept, so ties go north and then west.
+fn Topic.best_place(self, scan: Scan, chosen: [Point]) -> Point? {
+  var best: Point? = none
+  for at in 0..map_size * map_size {
+    place = Point { x: at % map_size, y: at / map_size }
+    if best is some(leader) and @strength(scan, place) <= @strength(scan, leader) { continue }
+    if @can_pick(scan, chosen, place) { best = place }
+  }
+
+  best
+}
