@@ -54,6 +54,12 @@ def crowded_scene():
 
 
 for scene in [extreme_scene() for _ in range(12)] + [crowded_scene()]:
+    radar = scene["radar"]
+    scene["places"] = [
+        {"east_km": radar.get("east_km", 0) + along, "north_km": along}
+        for along in (radar["range_km"] * (at / 7.01 - 1) for at in range(15))
+    ]
     Path("scene.json").write_text(json.dumps(scene))
-    done = subprocess.run([os.environ["PROGRAM"], "scene.json", "-o", "pictures"])
+    command = [os.environ["PROGRAM"], "scene.json", "-o", "pictures", "--quiz"]
+    done = subprocess.run(command, stdout=subprocess.DEVNULL)
     assert done.returncode == 0, json.dumps(scene)

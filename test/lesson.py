@@ -2,7 +2,7 @@
 """Reads all eight maps by their legends' words, and compares them with a storm worked out here."""
 import math
 
-from pages import Page, places, read_ppm, scan
+from pages import covers, places, read_pages, scan, span
 
 RANGE_KM, LIMIT, TILT = 90, 22.5, math.radians(2)
 
@@ -31,22 +31,6 @@ def wind_at(east, north, height_km):
     speed = 70 * min(radii, radii ** -0.7) * min((18 - height_km) / 17, 1)
     heading = math.atan2(east, north) + math.radians(90 + 30 * min(radii, 1))
     return speed * math.sin(heading) - 10, speed * math.cos(heading)
-
-
-def span(label):
-    """The least and the most that a label stands for. A wind toward the radar is negative."""
-    if label in ("no echo", "under 10"):
-        return -math.inf, 10
-    if label == "0-2 either way":
-        return -2, 2
-    numbers = [float(word) for word in label.replace("-", " ").split() if word[0].isdigit()]
-    low, high = (numbers + [math.inf])[:2]
-    return (-high, -low) if label.endswith(" toward") else (low, high)
-
-
-def covers(label, value, margin):
-    low, high = span(label)
-    return low - margin <= value <= high + margin
 
 
 def check_rain(shown, truth, mark, from_center):
@@ -81,9 +65,7 @@ def check_trust(shown, mark, ground_speed):
 
 
 scan(SCENE, "lesson", options=["--hour", "5"])
-answer = read_ppm("lesson/answer.ppm")
-pages = [Page(read_ppm("lesson/rain.ppm")), Page(read_ppm("lesson/wind.ppm"))]
-pages += [Page(answer, column, row) for row in range(3) for column in range(2)]
+pages = read_pages("lesson")
 marks_seen = set()
 
 for row, column, east, north in places(RANGE_KM):

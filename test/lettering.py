@@ -2,16 +2,14 @@
 """Checks the titles, captions, axes and rings in the files that the built program writes."""
 import math
 
-from pages import MAP_LEFT, MAP_SIZE, MAP_TOP, PAPER, Page, example, places, read_ppm, scan
+from pages import MAP_LEFT, MAP_SIZE, MAP_TOP, PAPER, Page, example, places, read_pages, read_ppm, scan
 
 MAP_BOTTOM = MAP_TOP + MAP_SIZE
 
 
 def landfall_pages(hour):
     scan(example("landfall"), "later", options=["--hour", hour])
-    answer = read_ppm("later/answer.ppm")
-    pages = [Page(read_ppm("later/rain.ppm")), Page(read_ppm("later/wind.ppm"))]
-    return pages + [Page(answer, column, row) for row in range(3) for column in range(2)]
+    return read_pages("later")
 
 
 def check_titles_and_captions():

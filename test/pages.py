@@ -1,5 +1,6 @@
 """Runs the built program, $PROGRAM, and reads its pictures as a person would, lettering and all."""
 import json
+import math
 import os
 import subprocess
 from pathlib import Path
@@ -14,9 +15,10 @@ def example(name):
 
 
 def scan(scene, folder, kind="ppm", options=()):
+    """Returns what the program prints."""
     Path("scene.json").write_text(json.dumps(scene))
     command = [os.environ["PROGRAM"], "scene.json", "-o", folder, "--format", kind, *options]
-    subprocess.run(command, check=True)
+    return subprocess.run(command, check=True, stdout=subprocess.PIPE, text=True).stdout
 
 
 def read_ppm(path):
@@ -41,6 +43,22 @@ def places(range_km):
     for y in range(MAP_SIZE):
         for x in range(MAP_SIZE):
             yield MAP_TOP + y, MAP_LEFT + x, (x - 299.5) * km, (299.5 - y) * km
+
+
+def span(label):
+    """The least and the most that a label stands for. A wind toward the radar is negative."""
+    if label in ("no echo", "under 10"):
+        return -math.inf, 10
+    if label == "0-2 either way":
+        return -2, 2
+    numbers = [float(word) for word in label.replace("-", " ").split() if word[0].isdigit()]
+    low, high = (numbers + [math.inf])[:2]
+    return (-high, -low) if label.endswith(" toward") else (low, high)
+
+
+def covers(label, value, margin):
+    low, high = span(label)
+    return low - margin <= value <= high + margin
 
 
 def read_font():
@@ -81,3 +99,10 @@ class Page:
     def says(self, row, column):
         """What the legend says of the color at this place on the page."""
         return self.labels[self.rows[row][column]]
+
+
+def read_pages(folder):
+    """The two displays, and then the answer's six maps."""
+    answer = read_ppm(f"{folder}/answer.ppm")
+    pages = [Page(read_ppm(f"{folder}/rain.ppm")), Page(read_ppm(f"{folder}/wind.ppm"))]
+    return pages + [Page(answer, column, row) for row in range(3) for column in range(2)]
