@@ -18,15 +18,15 @@ const legend_left = map_left + map_size + 30
 // The map's own square is left blank.
 pub fn draw(view: View, scan: Scan, has_pins: Bool) -> Picture {
   claim result.width == page_width and result.height == page_height
-  claim result.legend == view.legend(has_pins)
+  claim result.legend == view.page_legend(has_pins)
 
   blank = List.filled(page_width * page_height, Swatch.paper)
-  var page = Picture(page_width, page_height, view.legend(has_pins), blank)
+  var page = Picture(page_width, page_height, view.page_legend(has_pins), blank)
   page.write(view.title, map_left, 14, dot: 3)
   page.write(caption(scan.weather.hour, scan.site.radar), map_left, 52)
   draw_axes(edit page, scan.site.radar.range_km)
   scale = WindScale { limit: scan.limit }
-  for row, swatch in view.legend(has_pins) {
+  for row, swatch in view.page_legend(has_pins) {
     draw_entry(edit page, row, swatch, view.label(swatch, scale))
   }
 
@@ -107,7 +107,7 @@ test "any radar's caption and axes fit on the page, clear of any pin" (
 
 test "every legend fits on the page, whatever the limit" {
   view = each(View.all)
-  legend = view.legend(has_pins: each(false, true))
+  legend = view.page_legend(has_pins: each(false, true))
   expect map_top + 23 * legend.size <= page_height
   for limit in 50..=2500 {
     for swatch in legend {

@@ -29,7 +29,7 @@ pub fn draw_answer(scan: Scan, places: Places) -> Picture {
 
 pub fn draw(view: View, scan: Scan, places: Places) -> Picture {
   claim result.width == page_width and result.height == page_height
-  claim result.legend == view.legend(has_pins: places.size > 0)
+  claim result.legend == view.page_legend(has_pins: places.size > 0)
 
   // Each pixel of the map has the color of its own spot, unless a ring, the cross or a pin covers
   // it.
@@ -37,6 +37,35 @@ pub fn draw(view: View, scan: Scan, places: Places) -> Picture {
     every y: Pixel {
       is_drawn_right(view, on_map(result, x, y), scan, x, y)
         or pin.part_at(places, x, y) is some(:stroke | :halo)
+    }
+  }
+
+  // Each pin is drawn whole, in the margin too.
+  claim every x in -map_left..page_width - map_left {
+    every y in -map_top..page_height - map_top {
+      match pin.part_at(places, x, y) {
+        some(:stroke) => on_map(result, x, y) is :ink | :missing_stroke
+        some(:halo) => on_map(result, x, y) is :paper | :missing_halo
+        else => true
+      }
+    }
+  }
+
+  // Nothing covers a place's pixel, or the eight around it.
+  claim every place in places {
+    every x: Pixel {
+      every y: Pixel {
+        if (x - place.x).abs() <= 1 and (y - place.y).abs() <= 1 {
+          on_map(result, x, y) == view.swatch(scan, x, y)
+        }
+      }
+    }
+  }
+
+  // On any map, a pin says missing data just where it lies over some.
+  claim every x: Pixel {
+    every y: Pixel {
+      on_map(result, x, y).says_missing() == (view.swatch(scan, x, y) == :missing)
     }
   }
 

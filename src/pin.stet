@@ -17,6 +17,20 @@ pub fn Part.over(self, under: Swatch) -> Swatch {
 
 // What a pin has at this pixel, which may be in the margin around the map.
 pub fn part_at(places: Places, x: Int, y: Int) -> Part? {
+  // No pin loses a pixel to another, and there's none away from the places.
+  claim every at, place in places {
+    if is_in_box(x - place.x, y - place.y) { result == part_of(at, x - place.x, y - place.y) }
+  }
+
+  claim if result is not none {
+    any place in places { is_in_box(x - place.x, y - place.y) }
+  }
+
+  // A place and the eight pixels around it are in its window.
+  claim every place in places {
+    if (x - place.x).abs() <= 1 and (y - place.y).abs() <= 1 { result == :window }
+  }
+
   at = try places.find_where(place => is_in_box(x - place.x, y - place.y))
   part_of(at, x - places[at].x, y - places[at].y)
 }

@@ -25,6 +25,12 @@ const topics: List<Topic> = [
 pub fn with_picks(scan: Scan, given: Places) -> Places {
   require given.size <= 15
 
+  // The given places keep their letters, and the picks run north to south and then west to east.
+  claim result.size >= given.size and result[..given.size] == given
+  claim every at in given.size + 1..result.size {
+    (result[at - 1].y, result[at - 1].x) <= (result[at].y, result[at].x)
+  }
+
   var chosen: List<Point> = given
   for topic in topics {
     if chosen.any(place => topic.is_at(scan, place.x, place.y)) { continue }
@@ -58,10 +64,30 @@ fn Topic.can_pick(self, scan: Scan, chosen: [Point], place: Point) -> Bool {
     and chosen.all(other => are_apart(place, other))
 }
 
+spec fn Topic.is_as_good(self, scan: Scan, pick: Point, other: Point) -> Bool {
+  lead = @strength(scan, pick) - @strength(scan, other)
+  lead > 0 or (lead == 0 and (pick.y < other.y or (pick.y == other.y and pick.x <= other.x)))
+}
+
 // The first of equals is kept, so ties go north and then west.
 fn Topic.best_place(self, scan: Scan, chosen: [Point]) -> Point? {
+  claim if result is some(pick) { @can_pick(scan, chosen, pick) }
+  claim every other: Point {
+    if @can_pick(scan, chosen, other) { result is some(pick) and @is_as_good(scan, pick, other) }
+  }
+
   var best: Point? = none
   for at in 0..map_size * map_size {
+    invariant if best is some(pick) {
+      @can_pick(scan, chosen, pick) and pick.y * map_size + pick.x < at
+    }
+
+    invariant every other: Point {
+      if other.y * map_size + other.x < at and @can_pick(scan, chosen, other) {
+        best is some(pick) and @is_as_good(scan, pick, other)
+      }
+    }
+
     place = Point { x: at % map_size, y: at / map_size }
     if best is some(leader) and @strength(scan, place) <= @strength(scan, leader) { continue }
     if @can_pick(scan, chosen, place) { best = place }

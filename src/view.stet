@@ -62,27 +62,38 @@ fn marks(own: [Mark]) -> List<Swatch> {
 }
 
 // From top to bottom.
-pub fn View.legend(self, has_pins: Bool = false) -> List<Swatch> {
+pub fn View.legend(self) -> List<Swatch> {
   claim result.has(:guide) and result.has(:ink) and result.has(:paper)
 
-  missing: List<Swatch> = if has_pins {
-    [:missing, :missing_stroke, :missing_halo]
-  } else {
-    [:missing]
-  }
-
   own = match self {
-    :rain => rain_levels() + [:no_echo] + missing
-    :wind => wind_levels(6) + [:no_echo] + missing
+    :rain => rain_levels() + [:no_echo, :missing]
+    :wind => wind_levels(6) + [:no_echo, :missing]
     :rain_marks => marks(rain_marks)
     :wind_marks => marks(wind_marks)
     :true_rain => rain_levels() + [:no_echo]
-    :unwrapped => wind_levels(10) + [:no_echo] + missing
-    :layout => height_shades() + [:hill, :track] + missing
+    :unwrapped => wind_levels(10) + [:no_echo, :missing]
+    :layout => height_shades() + [:hill, :track, :missing]
     :ground_wind => speed_shades()
   }
 
   own + [:guide, :ink, :paper]
+}
+
+// On a page with pins, their grays for missing data follow that entry.
+pub fn View.page_legend(self, has_pins: Bool) -> List<Swatch> {
+  claim if not has_pins { result == @legend() }
+  claim every swatch in @legend() { result.has(swatch) }
+  claim if has_pins and @legend().has(:missing) {
+    result.has(:missing_stroke) and result.has(:missing_halo)
+  }
+
+  var entries = @legend()
+  if has_pins and entries.find(:missing) is some(at) {
+    entries.insert(at + 1, :missing_stroke)
+    entries.insert(at + 2, :missing_halo)
+  }
+
+  entries
 }
 
 // Whether a swatch says what this view's title promises about a pixel's spot.

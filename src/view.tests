@@ -33,7 +33,7 @@ test "the other legends count down in even steps" {
 
 test "pins add two entries to a legend that has missing data, and none to any other" {
   view = each(View.all)
-  added = view.legend(has_pins: true).filter(swatch => not view.legend().has(swatch))
+  added = view.page_legend(has_pins: true).filter(swatch => not view.legend().has(swatch))
   expect added.map(swatch => view.label(swatch, WindScale { limit: 260 })).join("; ")
     == if view.legend().has(:missing) { "missing data, pin; missing data, halo" } else { "" }
 }
