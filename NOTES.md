@@ -1,14 +1,16 @@
 # Notes
 
 ## Open questions about the spec
-1. May a pin cover part of an axis's tick? A whole ring at the map's west or south edge has to cross
-   any tick that's there. For now it does, and the tick's outer end and its number still show.
-2. On the map of track and hills, do those "cover" a place's pixel? For now they count as what that
-   map shows, so a place on a hill has the hill's color and not the beam height's.
+1. May a pin hide a stretch of the coast, or all of a tiny island? Rule 11 wants the coast drawn, but
+   rule 9 wants each pin whole and its place uncovered. For now rule 9 wins, and the coast stops at a
+   pin as a ring does. The key still gives the distance.
+2. May the coast have a second color and legend entry? In its own color it would hide missing data,
+   against rule 1, and leaving it out there would break rule 11. For now it's a tinted gray over
+   missing data, which the legend calls "missing data, coast".
 
 ## Rules that must always hold
 1. A blocked or out-of-range area is shown as missing data, never as calm weather. That holds under a
-   pin and in the key too.
+   pin or the coast, and in the key too.
 2. Every pixel of a display is exactly one of the colors in its legend, and no two entries share one.
 3. The answer marks a wind reading as wrapped only when its true speed along the beam exceeds the
    limit, and it marks every such reading.
@@ -23,6 +25,11 @@
    place's pixel or the eight around it.
 10. A run that fails prints no key. A run with no places prints nothing, and its pictures have no
     trace of pins, even in a legend.
+11. The coast is drawn where the scene puts it, to within two pixels, unless a pin is there. It's cut
+    off at the edge of the square map, and the two maps of marks don't have it.
+12. A coast changes no reading, mark or pick. Without one, the pictures and the key have no trace of
+    it, even in a legend.
+13. Every legend fits its page.
 
 ## Other rules that a user would notice
 - Only hills block. A beam that rain has worn out shows "no echo", as on a real radar, and the answer
@@ -47,12 +54,22 @@
   reading, and a crosswind comes last. Otherwise the mark names the cause that adds most to the error.
 - The answer's maps of the true rain and the true ground wind aren't displays, so they show the
   weather behind hills and out of range too.
-- The answer draws a hill at least three pixels wide, though the track and the rings may cover it.
+- The answer draws a hill at least three pixels wide, though the track, the rings and the coast may
+  cover it.
+- The track and the hills are what their map shows, so a place on a hill has the hill's color and not
+  the beam height's.
 - Range rings and the radar's cross may cover a reading, but never missing data or the mark of a
   misleading area, and they stop at a pin. They, the lettering and the page are all in the legend.
 - A pin's letter is always to the right of its ring. At the map's edge, a pin runs into the margin.
+  There it may cover part of an axis's tick, but never the tick's outer end or its number.
 - A pin has the colors of the lettering and the page. Each of its pixels that lies over missing data
   has one of two grays instead. A map that can show missing data lists those whenever it has pins.
+- The coast is a solid line, over the rings, the radar's cross and the track. One that runs along the
+  middle of a row or column of pixels also takes the next one to the north or east.
+- A map that can show missing data lists "missing data, coast" whenever the scene has a coast, even
+  one that's off the map. A legend's rows move closer together only if it wouldn't fit otherwise.
+- A coast whose points are all the same is a dot. A place inside an island is measured to its shore.
+- Even the longest coast adds less than a second to a run.
 - A place on the map's west or south edge is on the map, and one on its east or north edge isn't.
   A place within a hundredth of a micrometer of a line between pixels is on that line.
 - A refusal names every place that's off the map, and every pair that's too close.
