@@ -105,11 +105,15 @@ const drizzle_source: Str = `
   }
   `
 
-// Adds places, each as its km east and north, to a scene.
-fn with_places(source: Str, given: [(F64, F64)]) -> Text {
-  listed = given.map(((east, north)) => "\{\"east_km\": {east}, \"north_km\": {north}}")
-  source.replace(`"radar"`, "\"places\": [{listed.join(", ")}], \"radar\"")
+// Adds a list of points, each as its km east and north, to a scene.
+fn with_points(source: Str, name: Str, points: [(F64, F64)]) -> Text {
+  listed = points.map(((east, north)) => "\{\"east_km\": {east}, \"north_km\": {north}}")
+  source.replace(`"radar"`, "\"{name}\": [{listed.join(", ")}], \"radar\"")
 }
+
+fn with_places(source: Str, given: [(F64, F64)]) -> Text { with_points(source, "places", given) }
+
+fn with_coast(source: Str, shore: [(F64, F64)]) -> Text { with_points(source, "coast", shore) }
 
 test "a place that's too close or off the map is named, and nothing is saved" with scenarios {
   (second, fault) = each(
@@ -265,5 +269,18 @@ test "a quiz on a dry map has one pick, as far north and west as it can be" with
 
         """,
     }
+  })
+}
+
+test "a coast of one point or of 201 is refused, and nothing is saved" with scenarios {
+  one: List<(F64, F64)> = [(20.0, 0.0)]
+  shore = each(one, List.filled_by(201, at => (F64(at - 50) / 5.0, 5.0)))
+  with_scene(with_places(with_coast(drizzle_source, shore), [(25.05, -4.95)]), () => {
+    expect run_command("scene.json --out lesson") == CommandResult {
+      exit_code: 1,
+      stderr: "storm-radar: scene.json: \"coast\": must have 2 to 200 points, or none\n",
+    }
+
+    for name in ["rain", "wind", "answer"] { expect read_file("lesson/{name}.svg") is none }
   })
 }

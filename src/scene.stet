@@ -8,7 +8,13 @@ pub type Length = F64 where 0.1 <= it <= 1000.0, "must be 0.1 to 1000"
 pub type Reflectivity = F64 where 0.0 <= it <= 70.0, "must be 0 to 70"
 pub type Hour = F64 where 0.0 <= it <= 1000.0, "must be 0 to 1000"
 
-pub data Scene { storm: Storm, radar: Radar, hills: List<Hill> = [], places: GivenPlaces = [] }
+pub data Scene {
+  storm: Storm,
+  radar: Radar,
+  hills: List<Hill> = [],
+  coast: CoastPoints = [],
+  places: GivenPlaces = [],
+}
 
 pub data Storm {
   eye: Eye,
@@ -93,6 +99,12 @@ pub type Wavelength = s | c | x
 pub data Hill { east_km: Coordinate, north_km: Coordinate, height_m: HillHeight, radius_km: Length }
 
 pub type HillHeight = F64 where 0.0 <= it <= 9000.0, "must be 0 to 9000"
+
+pub data CoastPoint { east_km: Coordinate, north_km: Coordinate }
+
+// The coast runs straight from each point to the next. An empty list is no coast.
+pub type CoastPoints = List<CoastPoint>
+  where it.size != 1 and it.size <= 200, "must have 2 to 200 points, or none"
 
 // A place to ask about. Its bounds are the map's, which `places.locate` checks.
 pub data Place { east_km: F64, north_km: F64 }

@@ -56,3 +56,27 @@ test "a scene has up to 15 places, and none by default" {
   expect complaint(`"hills"`, "\"places\": [{fifteen}, {place}], \"hills\"")
     == "places: can have at most 15, so P is one too many"
 }
+
+fn coast_complaint(points: [Text]) -> Text {
+  complaint(`"hills"`, "\"coast\": [{points.join(", ")}], \"hills\"")
+}
+
+test "a coast has 2 to 200 points, which may repeat, or none" {
+  expect parse(landfall_source).coast.is_empty()
+  point: Text = `{"east_km": -5000, "north_km": 5000}`
+  for count in [0, 2, 200] {
+    expect coast_complaint(List.filled(count, point)) == "accepted"
+  }
+
+  for count in [1, 201] {
+    expect coast_complaint(List.filled(count, point)) == "coast: must have 2 to 200 points, or none"
+  }
+}
+
+test "a coast has the same bounds as the hills" {
+  origin: Text = `{"east_km": 0, "north_km": 0}`
+  expect coast_complaint([origin, `{"east_km": 5000.1, "north_km": 0}`])
+    == "coast[1].east_km: must be -5000 to 5000"
+  expect coast_complaint([`{"east_km": 0, "north_km": -5000.1}`, origin])
+    == "coast[0].north_km: must be -5000 to 5000"
+}
