@@ -1,6 +1,7 @@
 // The printed key: what the radar reads at each place, the truth there, and the answer's marks.
 import ./answer { rain_mark, wind_mark }
 import ./beam { Tenths }
+import ./coast { Coast }
 import ./frame { caption }
 import ./palette { Mark }
 import ./places { Places, Point, letter }
@@ -9,13 +10,13 @@ import ./scales { is_rain_color, is_speed_color, is_wind_color }
 import ./scan { Scan, Truth, offset_of }
 import ./view { View }
 
-pub fn text_of(scan: Scan, places: Places) -> Text {
+pub fn text_of(scan: Scan, places: Places, coast: Coast?) -> Text {
   if places.is_empty() { return "" }
 
   var text = "{caption(scan.weather.hour, scan.site.radar)}\n"
   for at, place in places {
     entry = entry_at(scan, place)
-    text.add("{letter(at)}: {position(scan, place)}\n")
+    text.add("{letter(at)}: {position(scan, place)}{from_coast(scan, place, coast)}\n")
     text.add("  {entry.rain_line()}\n  {entry.wind_line()}\n")
   }
 
@@ -29,6 +30,11 @@ fn position(scan: Scan, place: Point) -> Text {
   text = "{offset.x.abs().to_fixed(2)} km {across}, {offset.y.abs().to_fixed(2)} km {along}"
   if scan.spot(place.x, place.y).gate is none { return text }
   "{text}, beam {scan.site.middle_height(offset.length()).to_fixed(1)} km up"
+}
+
+fn from_coast(scan: Scan, place: Point, coast: Coast?) -> Text {
+  shore = coast else return ""
+  ", {shore.km_from(offset_of(scan.site, place.x, place.y)).to_fixed(1)} km from the coast"
 }
 
 // What the key says of one place's weather, before it's put into words.

@@ -1,6 +1,6 @@
 // The map of how the scene is laid out: the storm's track and the hills, over the beam's height.
 import ./palette { Swatch }
-import ./plane { Vector }
+import ./plane { Vector, distance_to_leg }
 import ./scales { height_swatch }
 import ./scan { Pixel, Scan, map_size, offset_of }
 import ./terrain { summit }
@@ -37,10 +37,4 @@ fn is_on_track(scan: Scan, at: Vector) -> Bool {
   any leg in 1..track.size {
     distance_to_leg(at, place(track[leg - 1]), place(track[leg])) < pixel_km(scan)
   }
-}
-
-fn distance_to_leg(at: Vector, from: Vector, to: Vector) -> F64 {
-  direction = (to - from).normalize_or_zero()
-  along = (at - from).dot(direction).clamp(0.0, (to - from).length())
-  (at - from - direction * along).length()
 }

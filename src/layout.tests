@@ -57,7 +57,3 @@ test "every hill is drawn at its summit, and no further than two pixels past its
     expect swatch_at(scan, x, y) == :hill and swatch_at(scan, x + past_foot, y) != :hill
   }
 }
-
-test "a storm that pauses has a leg with no length" {
-  expect distance_to_leg(vector(3.0, 4.0), vector(0.0, 0.0), vector(0.0, 0.0)) == 5.0
-}

@@ -6,6 +6,7 @@ import error
 import file_changes
 import io
 import ./beam { Site }
+import ./coast { Coast }
 import ./key
 import ./panel
 import ./picture { Picture }
@@ -56,13 +57,14 @@ fn lesson_of(subject: Scene, given: Places, hour: Hour, format: Format, is_quiz:
     uses nothing {
   scan = Scan(Site(subject.radar, subject.hills), try Weather.at_hour(subject.storm, hour))
   lettered = if is_quiz { quiz.with_picks(scan, given) } else { given }
+  shore = Coast.of(subject.coast, subject.radar)
   Lesson {
     pictures: [
       output_of("rain", panel.draw(:rain, scan, lettered), format),
       output_of("wind", panel.draw(:wind, scan, lettered), format),
       output_of("answer", panel.draw_answer(scan, lettered), format),
     ],
-    key: key.text_of(scan, lettered),
+    key: key.text_of(scan, lettered, shore),
   }
 }
 

@@ -1,8 +1,9 @@
 // Scenes and gates that several modules' tests share.
 import ./beam { Echo, Gate, Site, Tenths }
+import ./coast { Coast }
 import ./scan { Scan }
 import ./weather { Weather }
-import ./scene { Eye, Scene, Shield, Storm, TrackPoint, Winds }
+import ./scene { CoastPoint, Eye, Radar, Scene, Shield, Storm, TrackPoint, Winds }
 
 pub const landfall_source: Str = embed "../examples/landfall.json"
 pub const pinhole_source: Str = embed "../examples/pinhole.json"
@@ -27,6 +28,12 @@ pub fn ring_storm(east_km: scene.Coordinate, north_km: scene.Coordinate) -> Stor
 pub fn scan_of(subject: Scene) -> Scan {
   weather = Weather.at_hour(subject.storm, 0.0) else panic("starts at hour 0")
   Scan(Site(subject.radar, subject.hills), weather)
+}
+
+// Each point is its km east and north.
+pub fn coast_through(points: [(F64, F64)], radar: Radar) -> Coast {
+  given = points.map(((east_km, north_km)) => CoastPoint { east_km, north_km })
+  Coast.of(given, radar) else panic("it has points")
 }
 
 // A gate that none of the beam's faults has touched.
