@@ -16,18 +16,24 @@ const map_bottom = map_top + map_size
 const legend_left = map_left + map_size + 30
 
 // The map's own square is left blank.
-pub fn draw(view: View, scan: Scan, has_pins: Bool) -> Picture {
+pub fn draw(view: View, scan: Scan, has_pins: Bool, has_coast: Bool) -> Picture {
   claim result.width == page_width and result.height == page_height
-  claim result.legend == view.page_legend(has_pins)
+  claim result.legend == view.page_legend(has_pins, has_coast)
 
+  legend = view.page_legend(has_pins, has_coast)
   blank = List.filled(page_width * page_height, Swatch.paper)
-  var page = Picture(page_width, page_height, view.page_legend(has_pins), blank)
+  var page = Picture(page_width, page_height, legend, blank)
   page.write(view.title, map_left, 14, dot: 3)
   page.write(caption(scan.weather.hour, scan.site.radar), map_left, 52)
   draw_axes(edit page, scan.site.radar.range_km)
   scale = WindScale { limit: scan.limit }
-  for row, swatch in view.page_legend(has_pins) {
-    draw_entry(edit page, row, swatch, view.label(swatch, scale))
+  for row, swatch in legend {
+    draw_entry(
+      edit page,
+      map_top + row * row_height(legend.size),
+      swatch,
+      view.label(swatch, scale),
+    )
   }
 
   page
@@ -73,10 +79,12 @@ fn draw_axes(edit page: Picture, range_km: F64) {
   page.write(note, map_left + (map_size - text_width(note)) / 2, map_bottom + 38)
 }
 
-fn draw_entry(edit page: Picture, row: Int, swatch: Swatch, text: Str) {
+// A legend's rows move closer together only if it wouldn't fit otherwise.
+fn row_height(entries: Int) -> Int { min(23, (page_height - map_top) / entries) }
+
+fn draw_entry(edit page: Picture, top: Int, swatch: Swatch, text: Str) {
   proved require page.legend.has(:ink) and page.legend.has(swatch)
 
-  top = map_top + 23 * row
   page.fill(Rectangle { left: legend_left, top, width: 32, height: 20 }, :ink)
   page.fill(Rectangle { left: legend_left + 1, top: top + 1, width: 30, height: 18 }, swatch)
   page.write(text, legend_left + 42, top + 3)
@@ -107,8 +115,11 @@ test "any radar's caption and axes fit on the page, clear of any pin" (
 
 test "every legend fits on the page, whatever the limit" {
   view = each(View.all)
-  legend = view.page_legend(has_pins: each(false, true))
-  expect map_top + 23 * legend.size <= page_height
+  legend = view.page_legend(has_pins: each(false, true), has_coast: each(false, true))
+  expect map_top + row_height(legend.size) * legend.size <= page_height
+
+  // Its boxes are 20 pixels high, and stay apart. Without a coast, no row moves.
+  expect row_height(legend.size) >= if legend.has(:coast) { 22 } else { 23 }
   for limit in 50..=2500 {
     for swatch in legend {
       expect legend_left + 42 + text_width(view.label(swatch, WindScale { limit })) <= page_width

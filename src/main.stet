@@ -60,9 +60,9 @@ fn lesson_of(subject: Scene, given: Places, hour: Hour, format: Format, is_quiz:
   shore = Coast.of(subject.coast, subject.radar)
   Lesson {
     pictures: [
-      output_of("rain", panel.draw(:rain, scan, lettered), format),
-      output_of("wind", panel.draw(:wind, scan, lettered), format),
-      output_of("answer", panel.draw_answer(scan, lettered), format),
+      output_of("rain", panel.draw(:rain, scan, lettered, shore), format),
+      output_of("wind", panel.draw(:wind, scan, lettered, shore), format),
+      output_of("answer", panel.draw_answer(scan, lettered, shore), format),
     ],
     key: key.text_of(scan, lettered, shore),
   }

@@ -29,6 +29,7 @@ pub type Swatch =
   | missing
   | missing_stroke
   | missing_halo
+  | missing_coast
   | no_echo
   | rain(RainLevel)
   | calm
@@ -39,6 +40,7 @@ pub type Swatch =
   | height(Shade)
   | hill
   | track
+  | coast
 
 const rain_colors: [u32; 12] = [
   0x34507e, 0x3f7fbf, 0x4fb8d8, 0x4cc978, 0x1f9e3c, 0xa6d435, 0xf7e532, 0xf7a524, 0xec5a1c,
@@ -65,8 +67,11 @@ const height_colors: [u32; 10] = [
   0xbedcf0,
 ]
 
-// A pin has its own grays for where it lies over missing data, so that it hides none.
-pub spec fn Swatch.says_missing(self) -> Bool { self is :missing | :missing_stroke | :missing_halo }
+// A pin and the coast have their own grays for where they lie over missing data, so that they hide
+// none.
+pub spec fn Swatch.says_missing(self) -> Bool {
+  self is :missing | :missing_stroke | :missing_halo | :missing_coast
+}
 
 // As 0xrrggbb.
 pub fn Swatch.color(self) -> u32 {
@@ -77,6 +82,7 @@ pub fn Swatch.color(self) -> u32 {
     :missing => 0x85858c
     :missing_stroke => 0x3e3e44
     :missing_halo => 0xcfcfd4
+    :missing_coast => 0x583858
     :no_echo => 0x0d1326
     :rain(level) => rain_colors[level]
     :calm => 0xfaf6dc
@@ -87,6 +93,7 @@ pub fn Swatch.color(self) -> u32 {
     :height(shade) => height_colors[shade]
     :hill => 0x9a7448
     :track => 0xff7a2e
+    :coast => 0xff00ff
   }
 }
 

@@ -1,5 +1,6 @@
 // Draws one view of a scan: its map, set into its frame.
 import ./answer { rain_mark, wind_mark }
+import ./coast { Coast }
 import ./frame { map_left, map_top, page_height, page_width, ring_step }
 import ./palette { Mark, Swatch }
 import ./picture { Picture }
@@ -11,32 +12,33 @@ import ./scan { Pixel, Scan, map_size, offset_of }
 import ./view { View }
 
 // Three rows of two maps: the marks, the truth to set beside the displays, and what lies behind it.
-// The maps of marks have no pins, which would hide some.
-pub fn draw_answer(scan: Scan, places: Places) -> Picture {
+// The maps of marks have no pins or coast, which would hide some.
+pub fn draw_answer(scan: Scan, places: Places, coast: Coast?) -> Picture {
   claim result.width == 2 * page_width and result.height == 3 * page_height
-  claim result.holds(draw(:rain_marks, scan, []), 0, 0)
-  claim result.holds(draw(:wind_marks, scan, []), page_width, 0)
-  claim result.holds(draw(:true_rain, scan, places), 0, page_height)
-  claim result.holds(draw(:unwrapped, scan, places), page_width, page_height)
-  claim result.holds(draw(:layout, scan, places), 0, 2 * page_height)
-  claim result.holds(draw(:ground_wind, scan, places), page_width, 2 * page_height)
+  claim result.holds(draw(:rain_marks, scan, [], none), 0, 0)
+  claim result.holds(draw(:wind_marks, scan, [], none), page_width, 0)
+  claim result.holds(draw(:true_rain, scan, places, coast), 0, page_height)
+  claim result.holds(draw(:unwrapped, scan, places, coast), page_width, page_height)
+  claim result.holds(draw(:layout, scan, places, coast), 0, 2 * page_height)
+  claim result.holds(draw(:ground_wind, scan, places, coast), page_width, 2 * page_height)
 
-  marks = draw(:rain_marks, scan, []).beside(draw(:wind_marks, scan, []))
-  truth = draw(:true_rain, scan, places).beside(draw(:unwrapped, scan, places))
-  setting = draw(:layout, scan, places).beside(draw(:ground_wind, scan, places))
+  marks = draw(:rain_marks, scan, [], none).beside(draw(:wind_marks, scan, [], none))
+  truth = draw(:true_rain, scan, places, coast).beside(draw(:unwrapped, scan, places, coast))
+  setting = draw(:layout, scan, places, coast).beside(draw(:ground_wind, scan, places, coast))
   marks.above(truth).above(setting)
 }
 
-pub fn draw(view: View, scan: Scan, places: Places) -> Picture {
+pub fn draw(view: View, scan: Scan, places: Places, coast: Coast?) -> Picture {
   claim result.width == page_width and result.height == page_height
-  claim result.legend == view.page_legend(has_pins: places.size > 0)
+  claim result.legend == view.page_legend(has_pins: places.size > 0, has_coast: coast is not none)
 
-  // Each pixel of the map has the color of its own spot, unless a ring, the cross or a pin covers
-  // it.
+  // Each pixel of the map has the color of its own spot, unless a ring, the cross, a pin or the
+  // coast covers it.
   claim every x: Pixel {
     every y: Pixel {
       is_drawn_right(view, on_map(result, x, y), scan, x, y)
         or pin.part_at(places, x, y) is some(:stroke | :halo)
+        or is_coast_shown(coast, places, x, y)
     }
   }
 
@@ -62,14 +64,15 @@ pub fn draw(view: View, scan: Scan, places: Places) -> Picture {
     }
   }
 
-  // On any map, a pin says missing data just where it lies over some.
+  // On any map, a pin or the coast says missing data just where it lies over some.
   claim every x: Pixel {
     every y: Pixel {
       on_map(result, x, y).says_missing() == (view.swatch(scan, x, y) == :missing)
     }
   }
 
-  // A display shows missing data just where the beam is blocked or doesn't reach, pin or no pin.
+  // A display shows missing data just where the beam is blocked or doesn't reach, whatever is
+  // drawn there.
   claim if view is :rain | :wind {
     every x: Pixel {
       every y: Pixel {
@@ -80,13 +83,13 @@ pub fn draw(view: View, scan: Scan, places: Places) -> Picture {
   }
 
   // The answer shows every mark that was found, and no other.
-  claim if view == :rain_marks and places.is_empty() {
+  claim if view == :rain_marks and places.is_empty() and coast is none {
     every x: Pixel {
       every y: Pixel { shows(on_map(result, x, y), rain_mark(scan.spot(x, y))) }
     }
   }
 
-  claim if view == :wind_marks and places.is_empty() {
+  claim if view == :wind_marks and places.is_empty() and coast is none {
     every x: Pixel {
       every y: Pixel {
         shows(on_map(result, x, y), wind_mark(scan.spot(x, y), scan.limit))
@@ -94,14 +97,14 @@ pub fn draw(view: View, scan: Scan, places: Places) -> Picture {
     }
   }
 
-  page = frame.draw(view, scan, has_pins: places.size > 0)
+  page = frame.draw(view, scan, has_pins: places.size > 0, has_coast: coast is not none)
   pixels = List<Swatch>.filled_by(page_width * page_height, at => {
     x = at % page_width - map_left
     y = at / page_width - map_top
     is_on_map = 0 <= x < map_size and 0 <= y < map_size
     match pin.part_at(places, x, y) {
       some(part) => part.over(if is_on_map { view.swatch(scan, x, y) } else { :paper })
-      none => if is_on_map { map_swatch(view, scan, x, y) } else { page.pixels[at] }
+      none => if is_on_map { map_swatch(view, scan, coast, x, y) } else { page.pixels[at] }
     }
   })
 
@@ -116,13 +119,22 @@ spec fn is_drawn_right(view: View, pixel: Swatch, scan: Scan, x: Pixel, y: Pixel
   view.is_right(pixel, scan, x, y) or (pixel == :guide and is_guide(scan, x, y))
 }
 
+// The coast stops at a pin, which has to stay whole and leave its place uncovered.
+spec fn is_coast_shown(coast: Coast?, places: Places, x: Pixel, y: Pixel) -> Bool {
+  coast is some(shore) and shore.covers(x, y) and pin.part_at(places, x, y) is none
+}
+
 spec fn shows(pixel: Swatch, mark: Mark) -> Bool {
   pixel == :mark(mark) or (mark == :trustworthy and pixel == :guide)
 }
 
-// A guide never covers missing data, or the mark of a misleading area.
-fn map_swatch(view: View, scan: Scan, x: Pixel, y: Pixel) -> Swatch {
+fn map_swatch(view: View, scan: Scan, coast: Coast?, x: Pixel, y: Pixel) -> Swatch {
   swatch = view.swatch(scan, x, y)
+  if coast is some(shore) and shore.covers(x, y) {
+    return if swatch == :missing { :missing_coast } else { :coast }
+  }
+
+  // A guide never covers missing data, or the mark of a misleading area.
   is_warning = swatch == :missing or (swatch is :mark(mark) and mark != :trustworthy)
   if not is_warning and is_guide(scan, x, y) { :guide } else { swatch }
 }

@@ -1,5 +1,5 @@
 import ./places { Point }
-import ./samples { landfall, pinhole, scan_of }
+import ./samples { coast_through, landfall, pinhole, scan_of }
 import ./scene { Eye, Radar, Scene, Shield, Storm, TrackPoint, Winds }
 
 fn Picture.on_map_at(self, x: Int, y: Int) -> Swatch {
@@ -8,7 +8,7 @@ fn Picture.on_map_at(self, x: Int, y: Int) -> Swatch {
 
 // The example's range is 300 km, so each pixel is 1 km.
 test "rings are dashed at round distances, and stop at missing data" {
-  page = draw(each(View.rain, View.wind), scan_of(landfall()), [])
+  page = draw(each(View.rain, View.wind), scan_of(landfall()), [], none)
   expect page.on_map_at(300, 295) == :guide
 
   // Due north, the 200 km ring is nearly level.
@@ -23,7 +23,8 @@ test "rings are dashed at round distances, and stop at missing data" {
 
 test "the examples show every kind of illusion" {
   set_time_limit(120s)
-  pixels = draw_answer(scan_of(landfall()), []).pixels + draw_answer(scan_of(pinhole()), []).pixels
+  pixels = draw_answer(scan_of(landfall()), [], none).pixels
+    + draw_answer(scan_of(pinhole()), [], none).pixels
   for mark in Mark.all {
     // A box in a legend is 540 pixels.
     boxes = 2 * [View.rain_marks, View.wind_marks].count(view => view.legend().has(:mark(mark)))
@@ -33,8 +34,11 @@ test "the examples show every kind of illusion" {
 
 test "the true speeds are past the limit just where the marks say wrapped" {
   scan = scan_of(landfall())
-  (marks, speeds, display) =
-    (draw(:wind_marks, scan, []), draw(:unwrapped, scan, []), draw(:wind, scan, []))
+  (marks, speeds, display) = (
+    draw(:wind_marks, scan, [], none),
+    draw(:unwrapped, scan, [], none),
+    draw(:wind, scan, [], none),
+  )
   for y in 0..map_size {
     for x in 0..map_size {
       speed = speeds.on_map_at(x, y)
@@ -52,7 +56,7 @@ fn wind_mark_at(scan: Scan, east_km: F64, north_km: F64) -> Swatch {
   pixels_per_km = 300.0 / scan.site.radar.range_km
   x = (300.0 + east_km * pixels_per_km).to_int() else panic("it's on the map")
   y = (300.0 - north_km * pixels_per_km).to_int() else panic("it's on the map")
-  map_swatch(:wind_marks, scan, x, y)
+  map_swatch(:wind_marks, scan, none, x, y)
 }
 
 test "an eyewall that reads as a breeze is marked as a crosswind" {
@@ -117,9 +121,9 @@ test "no range ring or cross covers a place, or the eight pixels around it" {
   scan = scan_of(landfall())
   on_guides: Places = [Point { x: 300, y: 299 }, Point { x: 301, y: 200 }]
   for view in [View.rain, :wind, :true_rain, :unwrapped, :layout, :ground_wind] {
-    page = draw(view, scan, on_guides)
+    page = draw(view, scan, on_guides, none)
     for place in on_guides {
-      expect map_swatch(view, scan, place.x, place.y) == :guide
+      expect map_swatch(view, scan, none, place.x, place.y) == :guide
       for y in place.y - 1..=place.y + 1 {
         for x in place.x - 1..=place.x + 1 {
           expect page.on_map_at(x, y) == view.swatch(scan, x, y)
@@ -133,11 +137,40 @@ test "no range ring or cross covers a place, or the eight pixels around it" {
 test "a pin says missing data at just the pixels where the map under it does" {
   scan = scan_of(landfall())
   for view in [View.rain, :layout, :true_rain] {
-    page = draw(view, scan, [Point { x: 0, y: 0 }, Point { x: 279, y: 426 }])
+    page = draw(view, scan, [Point { x: 0, y: 0 }, Point { x: 279, y: 426 }], none)
     expect page.legend.has(:missing_stroke) == (view != :true_rain)
     expect page.on_map_at(-3, 0) == :ink
     expect page.on_map_at(3, 0) == if view == :true_rain { :ink } else { :missing_stroke }
     expect page.on_map_at(276, 426) == if view == :rain { :missing_stroke } else { :ink }
     expect page.on_map_at(282, 426) == :ink and page.on_map_at(283, 426) == :paper
   }
+}
+
+// It runs due east along the top of row 426, which is out of range at both ends and crosses a
+// shadow from 274 to 281.
+fn level_coast(scan: Scan) -> Coast {
+  coast_through([(-5000.0, -126.0), (5000.0, -126.0)], scan.site.radar)
+}
+
+test "the coast runs from edge to edge of the map, and says missing data where it lies over some" {
+  scan = scan_of(landfall())
+  for view in [View.rain, :layout, :true_rain] {
+    page = draw(view, scan, [], level_coast(scan))
+    for x in [0, 599] {
+      expect page.on_map_at(x, 426) == if view == :true_rain { :coast } else { :missing_coast }
+    }
+
+    expect page.on_map_at(276, 426) == if view == :rain { :missing_coast } else { :coast }
+    expect page.on_map_at(282, 425) == :coast and page.on_map_at(282, 426) == :coast
+    expect page.on_map_at(-1, 426) == :paper and page.on_map_at(600, 426) == :paper
+  }
+}
+
+test "the coast stops at a pin, and leaves its place uncovered" {
+  scan = scan_of(landfall())
+  on_coast: Places = [Point { x: 400, y: 426 }]
+  (page, plain) =
+    (draw(:rain, scan, on_coast, level_coast(scan)), draw(:rain, scan, on_coast, none))
+  for x in 396..=415 { expect page.on_map_at(x, 426) == plain.on_map_at(x, 426) }
+  expect page.on_map_at(395, 426) == :coast and page.on_map_at(416, 426) == :coast
 }

@@ -79,18 +79,26 @@ pub fn View.legend(self) -> List<Swatch> {
   own + [:guide, :ink, :paper]
 }
 
-// On a page with pins, their grays for missing data follow that entry.
-pub fn View.page_legend(self, has_pins: Bool) -> List<Swatch> {
-  claim if not has_pins { result == @legend() }
+// The grays that pins and the coast have over missing data follow that entry, and the coast itself
+// comes before the three that every page has.
+pub fn View.page_legend(self, has_pins: Bool, has_coast: Bool) -> List<Swatch> {
+  claim if not has_pins and not has_coast { result == @legend() }
   claim every swatch in @legend() { result.has(swatch) }
   claim if has_pins and @legend().has(:missing) {
     result.has(:missing_stroke) and result.has(:missing_halo)
   }
 
+  claim if has_coast { result.has(:coast) }
+  claim if has_coast and @legend().has(:missing) { result.has(:missing_coast) }
+
   var entries = @legend()
-  if has_pins and entries.find(:missing) is some(at) {
-    entries.insert(at + 1, :missing_stroke)
-    entries.insert(at + 2, :missing_halo)
+  if has_coast { entries.insert(entries.size - 3, :coast) }
+  if entries.find(:missing) is some(at) {
+    if has_coast { entries.insert(at + 1, :missing_coast) }
+    if has_pins {
+      entries.insert(at + 1, :missing_stroke)
+      entries.insert(at + 2, :missing_halo)
+    }
   }
 
   entries
@@ -216,6 +224,7 @@ pub fn View.label(self, swatch: Swatch, scale: WindScale) -> Text {
     :missing => "missing data"
     :missing_stroke => "missing data, pin"
     :missing_halo => "missing data, halo"
+    :missing_coast => "missing data, coast"
     :no_echo => if self == :true_rain { "under 10" } else { "no echo" }
     :rain(level) => rain_label(level)
     :calm => "0-2 either way"
@@ -226,5 +235,6 @@ pub fn View.label(self, swatch: Swatch, scale: WindScale) -> Text {
     :height(shade) => height_label(shade)
     :hill => "hill"
     :track => "track and eye"
+    :coast => "coast"
   }
 }

@@ -33,9 +33,18 @@ test "the other legends count down in even steps" {
 
 test "pins add two entries to a legend that has missing data, and none to any other" {
   view = each(View.all)
-  added = view.page_legend(has_pins: true).filter(swatch => not view.legend().has(swatch))
+  added = view.page_legend(has_pins: true, has_coast: false)
+    .filter(swatch => not view.legend().has(swatch))
   expect added.map(swatch => view.label(swatch, WindScale { limit: 260 })).join("; ")
     == if view.legend().has(:missing) { "missing data, pin; missing data, halo" } else { "" }
+}
+
+test "a coast adds its own entry to a legend, and one more if that has missing data" {
+  (view, has_pins) = (each(View.all), each(false, true))
+  plain = view.page_legend(has_pins, has_coast: false)
+  added = view.page_legend(has_pins, has_coast: true).filter(swatch => not plain.has(swatch))
+  expect added.map(swatch => view.label(swatch, WindScale { limit: 260 })).join("; ")
+    == if plain.has(:missing) { "missing data, coast; coast" } else { "coast" }
 }
 
 test "each mark has the name that the README explains" {
