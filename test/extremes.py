@@ -7,7 +7,8 @@ import subprocess
 from pathlib import Path
 
 PLACE, LENGTH, DBZ = (-5000, 0, 0, 5000), (0.1, 1000), (0, 70)
-pick = random.Random(1).choice
+SHORE = (-5000, 0, 5e-324, 5000)
+pick, pick_shore = random.Random(1).choice, random.Random(2).choice
 
 
 def extreme_scene():
@@ -59,6 +60,7 @@ for scene in [extreme_scene() for _ in range(12)] + [crowded_scene()]:
         {"east_km": radar.get("east_km", 0) + along, "north_km": along}
         for along in (radar["range_km"] * (at / 7.01 - 1) for at in range(15))
     ]
+    scene["coast"] = [{"east_km": pick_shore(SHORE), "north_km": pick_shore(SHORE)} for _ in range(200)]
     Path("scene.json").write_text(json.dumps(scene))
     command = [os.environ["PROGRAM"], "scene.json", "-o", "pictures", "--quiz"]
     done = subprocess.run(command, stdout=subprocess.DEVNULL)

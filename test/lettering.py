@@ -2,7 +2,7 @@
 """Checks the titles, captions, axes and rings in the files that the built program writes."""
 import math
 
-from pages import MAP_LEFT, MAP_SIZE, MAP_TOP, PAPER, Page, example, places, read_pages, read_ppm, scan
+from pages import MAP_LEFT, MAP_SIZE, MAP_TOP, PAPER, Page, example, places, read_pages, read_ppm, row_height, scan
 
 MAP_BOTTOM = MAP_TOP + MAP_SIZE
 
@@ -23,6 +23,7 @@ def check_titles_and_captions():
     for page in pages:
         assert page.caption == "Hour 2.5, C band, 1.6 deg beam at 0.9 deg, wind limit 26 m/s"
         assert list(page.labels.values())[-3:] == ["radar and rings", "lettering", "page"]
+        assert row_height(page.rows) == 23
 
 
 def check_hour_by_eye():

@@ -14,6 +14,22 @@ def example(name):
     return json.loads((PROJECT / f"examples/{name}.json").read_text())
 
 
+def drizzle():
+    """It rains everywhere, in a wind of 20 m/s from the west. Each pixel is 0.1 km."""
+    return {
+        "storm": {
+            "eye": {"radius_km": 1, "wall_width_km": 2, "wall_dbz": 35},
+            "shield": {"radius_km": 1000, "dbz": 35},
+            "winds": {"max_mps": 0},
+            "track": [{"hour": 0, "east_km": -100, "north_km": 0}, {"hour": 1, "east_km": -28, "north_km": 0}],
+        },
+        "radar": {
+            "east_km": 10, "north_km": -5, "elevation_deg": 0, "range_km": 30, "wavelength": "s",
+            "wind_limit_mps": 20,
+        },
+    }
+
+
 def scan(scene, folder, kind="ppm", options=()):
     """Returns what the program prints."""
     Path("scene.json").write_text(json.dumps(scene))
@@ -29,11 +45,17 @@ def read_ppm(path):
     return [pixels[y * width:(y + 1) * width] for y in range(height)]
 
 
+def row_height(rows, left=0):
+    """From the top of a legend's first box to the top of its second."""
+    edge = [line[left + MAP_LEFT + MAP_SIZE + 30] for line in rows[MAP_TOP:MAP_TOP + 40]]
+    return edge.index(edge[0], edge.index(PAPER))
+
+
 def legend(rows, left=0):
     """The colors in a page's legend boxes, from the top. The paper's own box is the last."""
-    colors = []
+    colors, step = [], row_height(rows, left)
     while PAPER not in colors:
-        colors.append(rows[MAP_TOP + 23 * len(colors) + 10][left + MAP_LEFT + MAP_SIZE + 45])
+        colors.append(rows[MAP_TOP + step * len(colors) + 10][left + MAP_LEFT + MAP_SIZE + 45])
     return colors
 
 
@@ -82,7 +104,7 @@ class Page:
         self.title = self.text(MAP_LEFT, 14, dot=3)
         self.caption = self.text(MAP_LEFT, 52)
         self.labels = {
-            color: self.text(MAP_LEFT + MAP_SIZE + 72, MAP_TOP + 23 * entry + 3)
+            color: self.text(MAP_LEFT + MAP_SIZE + 72, MAP_TOP + row_height(self.rows) * entry + 3)
             for entry, color in enumerate(legend(self.rows))
         }
 

@@ -3,7 +3,7 @@
 import re
 
 from pages import (
-    LETTERS, MAP_LEFT, MAP_SIZE, MAP_TOP, PAGE_HEIGHT, PAGE_WIDTH, covers, example, read_pages, scan,
+    LETTERS, MAP_LEFT, MAP_SIZE, MAP_TOP, PAGE_HEIGHT, PAGE_WIDTH, covers, drizzle, example, read_pages, scan,
 )
 
 ENTRY = re.compile(
@@ -98,23 +98,13 @@ def check(scene, given, options=(), picks=0):
         check_changes(page, plain, pixels)
 
 
-DRY = {
-    "storm": {
-        "eye": {"radius_km": 1, "wall_width_km": 2, "wall_dbz": 35},
-        "winds": {"max_mps": 0},
-        "track": [{"hour": 0, "east_km": -100, "north_km": 0}, {"hour": 1, "east_km": -28, "north_km": 0}],
-    },
-    "radar": {
-        "east_km": 10, "north_km": -5, "elevation_deg": 0, "range_km": 30, "wavelength": "s",
-        "wind_limit_mps": 20,
-    },
-}
-DRIZZLE = {**DRY, "storm": {**DRY["storm"], "shield": {"radius_km": 1000, "dbz": 35}}}
+DRY = drizzle()
+del DRY["storm"]["shield"]
 
 check(example("landfall"), [(77.5, -48.5), (70.5, -75.5), (95, -70), (-20.5, -126.5), (-300, 299), (100.5, 0.5)])
 check(example("landfall"), [], ["--hour", "3", "--quiz"], picks=6)
 check(example("pinhole"), [(-60.3, 120.3)], ["--quiz"], picks=6)
-check(DRIZZLE, [(25.05, -4.95), (27.05, -4.95), (10.05, 20.05), (-4.95, -4.95)])
+check(drizzle(), [(25.05, -4.95), (27.05, -4.95), (10.05, 20.05), (-4.95, -4.95)])
 check(DRY, [], ["--quiz"], picks=1)
 
 # Every corner and edge, a tight block, the radar's own cross, and a hill.
