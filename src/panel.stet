@@ -53,6 +53,13 @@ pub fn draw(view: View, scan: Scan, places: Places, coast: Coast?) -> Picture {
     }
   }
 
+  // The coast has every pixel of its line that no pin has, and no other pixel of the map.
+  claim every x: Pixel {
+    every y: Pixel {
+      (on_map(result, x, y) is :coast | :missing_coast) == is_coast_shown(coast, places, x, y)
+    }
+  }
+
   // Nothing covers a place's pixel, or the eight around it.
   claim every place in places {
     every x: Pixel {

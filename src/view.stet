@@ -64,6 +64,7 @@ fn marks(own: [Mark]) -> List<Swatch> {
 // From top to bottom.
 pub fn View.legend(self) -> List<Swatch> {
   claim result.has(:guide) and result.has(:ink) and result.has(:paper)
+  claim not result.has(:coast) and not result.has(:missing_coast)
 
   own = match self {
     :rain => rain_levels() + [:no_echo, :missing]
@@ -79,8 +80,7 @@ pub fn View.legend(self) -> List<Swatch> {
   own + [:guide, :ink, :paper]
 }
 
-// The grays that pins and the coast have over missing data follow that entry, and the coast itself
-// comes before the three that every page has.
+// A coast's entries come before the three that every page has.
 pub fn View.page_legend(self, has_pins: Bool, has_coast: Bool) -> List<Swatch> {
   claim if not has_pins and not has_coast { result == @legend() }
   claim every swatch in @legend() { result.has(swatch) }
@@ -88,17 +88,20 @@ pub fn View.page_legend(self, has_pins: Bool, has_coast: Bool) -> List<Swatch> {
     result.has(:missing_stroke) and result.has(:missing_halo)
   }
 
-  claim if has_coast { result.has(:coast) }
-  claim if has_coast and @legend().has(:missing) { result.has(:missing_coast) }
+  claim result.has(:coast) == has_coast
+  claim result.has(:missing_coast) == (has_coast and @legend().has(:missing))
 
   var entries = @legend()
-  if has_coast { entries.insert(entries.size - 3, :coast) }
-  if entries.find(:missing) is some(at) {
-    if has_coast { entries.insert(at + 1, :missing_coast) }
-    if has_pins {
-      entries.insert(at + 1, :missing_stroke)
-      entries.insert(at + 2, :missing_halo)
-    }
+
+  // On a page with pins, their grays for missing data follow that entry.
+  if has_pins and entries.find(:missing) is some(at) {
+    entries.insert(at + 1, :missing_stroke)
+    entries.insert(at + 2, :missing_halo)
+  }
+
+  if has_coast {
+    if @legend().has(:missing) { entries.insert(entries.size - 3, :missing_coast) }
+    entries.insert(entries.size - 3, :coast)
   }
 
   entries
