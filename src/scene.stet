@@ -1,4 +1,4 @@
-// The scene file: what an instructor says about the storm, the radar and the hills. Every range is
+// The scene file: what an instructor says about the storm, the radar and the land. Every range is
 // checked here, as the file is read. The ranges are far wider than any real storm or radar needs.
 import json { Json }
 
