@@ -1,12 +1,7 @@
 # Notes
 
 ## Open questions about the spec
-1. May a pin hide a stretch of the coast, or all of a tiny island? Rule 11 wants the coast drawn, but
-   rule 9 wants each pin whole and its place uncovered. For now rule 9 wins, and the coast stops at a
-   pin as a ring does. The key still gives the distance.
-2. May the coast have a second color and legend entry? In its own color it would hide missing data,
-   against rule 1, and leaving it out there would break rule 11. For now it's a tinted gray over
-   missing data, which the legend calls "missing data, coast".
+None.
 
 ## Rules that must always hold
 1. A blocked or out-of-range area is shown as missing data, never as calm weather. That holds under a
@@ -66,6 +61,8 @@
   has one of two grays instead. A map that can show missing data lists those whenever it has pins.
 - The coast is a solid line, over the rings, the radar's cross and the track. One that runs along the
   middle of a row or column of pixels also takes the next one to the north or east.
+- A pin may hide a stretch of the coast, or all of a tiny island. The key still gives the distance.
+- Over missing data the coast is a tinted gray, so that it hides none.
 - A map that can show missing data lists "missing data, coast" whenever the scene has a coast, even
   one that's off the map. A legend's rows move closer together only if it wouldn't fit otherwise.
 - A coast whose points are all the same is a dot. A place inside an island is measured to its shore.
