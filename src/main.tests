@@ -436,3 +436,63 @@ test "an empty list is no coast" with scenarios {
     }
   })
 }
+
+// The beam's bottom crosses the near eyewall in rain, and its top crosses it in ice.
+const far_wall_source: Str = `
+  {
+    "storm": {
+      "eye": {"radius_km": 15, "wall_width_km": 15, "wall_dbz": 50},
+      "winds": {"max_mps": 60},
+      "track": [{"hour": 0, "east_km": 0, "north_km": 230}]
+    },
+    "radar": {"wavelength": "x", "range_km": 300}
+  }
+  `
+
+fn with_hill(source: Str, east: F64, north: F64, height_m: F64, radius_km: F64) -> Text {
+  size = "\"height_m\": {height_m}, \"radius_km\": {radius_km}"
+  hill = "\{\"east_km\": {east}, \"north_km\": {north}, {size}}"
+  source.replace(`"radar"`, "\"hills\": [{hill}], \"radar\"")
+}
+
+test "the beam's top reads a far eyewall, whether or not a hill hides its bottom" with scenarios {
+  source = with_places(far_wall_source, [(0.0, 252.0)])
+  with_scene(each(source, with_hill(source, 0.0, 10.0, height_m: 110.0, radius_km: 5.0)), () => {
+    expect run_command("scene.json --out lesson") == CommandResult {
+      stdout: """
+        Hour 0, X band, 1 deg beam at 0.5 deg, wind limit 26 m/s
+        A: 0.50 km east, 252.50 km north, beam 6.0 km up
+          rain 35.7, ground 51.6: weakened by rain
+          wind 11.2 toward, ground 19.4 toward of 60.0: beam too high
+
+        """,
+    }
+  })
+}
+
+// The beam is about as wide as the whole eyewall.
+const small_wall_source: Str = `
+  {
+    "storm": {
+      "eye": {"radius_km": 3, "wall_width_km": 2, "wall_dbz": 60},
+      "shield": {"radius_km": 1000, "dbz": 25},
+      "winds": {"max_mps": 50},
+      "track": [{"hour": 0, "east_km": 0, "north_km": 40}]
+    },
+    "radar": {"wavelength": "x", "range_km": 100, "beam_width_deg": 10}
+  }
+  `
+
+test "an eyewall weakens only the side of the beam that crosses it" with scenarios {
+  with_scene(with_places(small_wall_source, [(11.2, 60.2)]), () => {
+    expect run_command("scene.json --out lesson") == CommandResult {
+      stdout: """
+        Hour 0, X band, 10 deg beam at 0.5 deg, wind limit 26 m/s
+        A: 11.17 km east, 60.17 km north, beam 0.8 km up
+          rain 20.5, ground 23.9: can be trusted
+          wind 0.1 away, ground 0.6 toward of 20.8: crosswind, reads low
+
+        """,
+    }
+  })
+}
