@@ -3,8 +3,8 @@
 // own tests.
 import ./beam { Site }
 import ./plane { vector }
-import ./samples { landfall }
-import ./scene { Hill, Radar, Storm, Wavelength }
+import ./samples { Lookout, landfall }
+import ./scene { Storm, Wavelength }
 import ./weather { Weather }
 
 // What one line meets at one gate. Rain is in mm^6 per m^3, and not in dBZ.
@@ -16,6 +16,7 @@ data Sample {
   rain: F64,
   speed: F64,
   loss_per_km: F64,
+  echo: F64 = 0.0,  // what comes back of `rain`, along this line
 }
 
 // A Gaussian beam's two-way power at this many widths from its middle, in whole percent.
@@ -68,6 +69,18 @@ fn samples_along(site: Site, weather: Weather, bearing_deg: F64) -> List<List<Sa
     }
   }
 
+  // Each line's echo crosses the rain on that line twice, as far as the gate's middle.
+  slant_km = gate_km / radar.elevation_deg.to_radians().cos()
+  for line in 0..gates[0].size {
+    var one_way_db = 0.0
+    for edit samples in gates {
+      edit sample = samples[line]
+      gate_db = sample.loss_per_km * slant_km
+      sample.echo = sample.rain * rain_of(-2.0 * (one_way_db + gate_db / 2.0))
+      one_way_db += gate_db
+    }
+  }
+
   gates
 }
 
@@ -92,8 +105,6 @@ fn rounds_to(exact: F64, tenths: Int) -> Bool { (exact * 10.0 - F64(tenths)).abs
 
 fn compare_ray(site: Site, weather: Weather, bearing_deg: F64) {
   gates = site.ray(weather, bearing_deg.to_radians())
-  slant_km = site.radar.range_km / 400.0 / site.radar.elevation_deg.to_radians().cos()
-  var one_way_db = 0.0
   for at, samples in samples_along(site, weather, bearing_deg) {
     gate = gates[at]
     clear = samples.filter(line => line.is_clear)
@@ -105,14 +116,17 @@ fn compare_ray(site: Site, weather: Weather, bearing_deg: F64) {
     expect rounds_to(dbz_of(over_beam(samples, line => line.rain)), gate.echo.risen)
     expect rounds_to(shaded, gate.echo.shaded)
 
-    gate_db = over_beam(clear, line => line.loss_per_km) * slant_km
-    expect rounds_to(max(shaded - 2.0 * (one_way_db + gate_db / 2.0), -30.0), gate.echo.received)
-    one_way_db += gate_db
+    received = over_beam(samples, line => if line.is_clear { line.echo } else { 0.0 })
+    expect rounds_to(dbz_of(received), gate.echo.received)
 
     widened = average(samples, line => line.ground_speed, line => line.weight * line.ground_rain)
-    aloft = average(clear, line => line.speed, line => line.weight * line.rain)
     expect rounds_to(widened, gate.widened_speed)
-    expect rounds_to(aloft, gate.true_speed)
+
+    // An echo that's too faint for a float to hold has no speed to compare.
+    if clear.is_empty() or received > 1e-300 {
+      aloft = average(clear, line => line.speed, line => line.weight * line.echo)
+      expect rounds_to(aloft, gate.true_speed)
+    }
   }
 }
 
@@ -127,37 +141,6 @@ test "the example's rays agree with the plain beam" {
   compare_ray(Site(subject.radar, subject.hills), weather_of(subject.storm), bearing_deg)
 }
 
-type Near = Int where -100 <= it <= 100
-type Degrees = Int where 0 <= it < 360
-type Small = Int where 1 <= it <= 30
-
-// Places that are drawn freely seldom meet, so this stands the radar in the storm, and puts a hill
-// in the ray's way, with its top somewhere near the beam.
-test "any radar's ray agrees with the plain beam" (
-  drawn: Radar,
-  place: (Near, Near),
-  degrees: Degrees,
-  hill_km: Small,
-  hill_top: Near,
-) {
-  storm = landfall().storm
-  radar = Radar {
-    ..drawn,
-    east_km: storm.track[0].east_km + F64(place.0),
-    north_km: storm.track[0].north_km + F64(place.1),
-  }
-
-  bearing = F64(degrees).to_radians()
-  top_deg = radar.elevation_deg + radar.beam_width_deg * F64(hill_top) / 150.0
-  hill = Hill {
-    east_km: radar.east_km + F64(hill_km) * bearing.sin(),
-    north_km: radar.north_km + F64(hill_km) * bearing.cos(),
-    height_m: (radar.tower_m + 1000.0 * F64(hill_km) * top_deg.to_radians().tan()).clamp(
-      0.0,
-      9000.0,
-    ),
-    radius_km: F64(hill_km) / 10.0,
-  }
-
-  compare_ray(Site(radar, [hill]), weather_of(storm), F64(degrees))
+test "any radar's ray agrees with the plain beam" (lookout: Lookout) {
+  compare_ray(Site(lookout.radar(), [lookout.hill()]), lookout.weather(), F64(lookout.degrees))
 }

@@ -3,7 +3,7 @@ import ./beam { Echo, Gate, Site, Tenths }
 import ./coast { Coast }
 import ./scan { Scan }
 import ./weather { Weather }
-import ./scene { CoastPoint, Eye, Radar, Scene, Shield, Storm, TrackPoint, Winds }
+import ./scene { CoastPoint, Eye, Hill, Radar, Scene, Shield, Storm, TrackPoint, Winds }
 
 pub const landfall_source: Str = embed "../examples/landfall.json"
 pub const pinhole_source: Str = embed "../examples/pinhole.json"
@@ -58,4 +58,45 @@ pub fn even_wind_storm() -> Storm {
       TrackPoint { hour: 1.0, east_km: 58.0, north_km: 94.0 },
     ],
   }
+}
+
+pub type Near = Int where -100 <= it <= 100
+pub type Degrees = Int where 0 <= it < 360
+pub type Small = Int where 1 <= it <= 30
+
+// Places that are drawn freely seldom meet, so this stands a radar in the landfall storm, and puts
+// a hill in the way of one ray, with its top somewhere near the beam.
+pub data Lookout {
+  any_radar: Radar,
+  place: (Near, Near),
+  degrees: Degrees,
+  hill_km: Small,
+  hill_top: Near,
+}
+
+pub fn Lookout.weather(self) -> Weather {
+  Weather.at_hour(landfall().storm, 0.0) else panic("starts at hour 0")
+}
+
+pub fn Lookout.radar(self) -> Radar {
+  center = @weather().center
+  Radar { ..@any_radar, east_km: center.x + F64(@place.0), north_km: center.y + F64(@place.1) }
+}
+
+// Its foot reaches about 6 degrees to each side, and never reaches the radar.
+pub fn Lookout.hill(self, aside_deg: F64 = 0.0) -> Hill {
+  radar = @radar()
+  km = F64(@hill_km)
+  bearing = (F64(@degrees) + aside_deg).to_radians()
+  top_deg = radar.elevation_deg + radar.beam_width_deg * F64(@hill_top) / 150.0
+  Hill {
+    east_km: radar.east_km + km * bearing.sin(),
+    north_km: radar.north_km + km * bearing.cos(),
+    height_m: (radar.tower_m + 1000.0 * km * top_deg.to_radians().tan()).clamp(0.0, 9000.0),
+    radius_km: km / 10.0,
+  }
+}
+
+pub fn Lookout.ray(self, hills: [Hill]) -> List<Gate> {
+  Site(@radar(), hills).ray(@weather(), F64(@degrees).to_radians())
 }

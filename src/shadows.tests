@@ -1,14 +1,13 @@
 // Checks a ray against what the hills hide of the places that it's drawn at, which are all within
-// a quarter of a degree of it. This shares no terrain with the program.
+// a quarter of a degree of it, and against the same ray without a hill. This shares no terrain with
+// the program.
 import ./beam { Site }
 import ./reading { read_gate }
-import ./samples { even_wind_storm, ring_storm }
+import ./samples { Degrees, Lookout, Small, even_wind_storm, ring_storm }
 import ./scene { Hill, Radar, Storm }
 import ./weather { Weather }
 
-type Degrees = Int where 0 <= it < 360
 type Share = Int where -100 <= it <= 100
-type Small = Int where 1 <= it <= 30
 
 // A hill, and a radar at the origin whose range is 200 km.
 data Setting { radar: Radar, hill_deg: F64, hill_km: F64, radius_km: F64, height_km: F64 }
@@ -81,5 +80,33 @@ test "a hill anywhere inside a beam of any width keeps its silence from being sh
   setting = setting_of(width_deg, ray_deg + width_deg * F64(hill_aside) / 200.0, shape)
   if setting.hides(setting.hill_deg, -0.5) {
     expect setting.reading(ring_storm(3000.0, 0.0), ray_deg) == :missing
+  }
+}
+
+// As it was drawn, and with a low X band beam, which loses the most in rain.
+fn in_both_forms(lookout: Lookout) -> List<Lookout> {
+  low = Radar {
+    ..lookout.any_radar,
+    elevation_deg: lookout.any_radar.elevation_deg / 20.0,
+    wavelength: :x,
+  }
+
+  [lookout, Lookout { ..lookout, any_radar: low }]
+}
+
+test "one more hill never makes an echo stronger, and never turns one into no echo" (
+  drawn: Lookout,
+  aside: Share,
+  other_aside: Share?,
+) {
+  for lookout in in_both_forms(drawn) {
+    var hills = List<Hill>()
+    if other_aside is some(share) { hills.push(lookout.hill(F64(share) / 12.0)) }
+
+    before = lookout.ray(hills)
+    for at, gate in lookout.ray(hills + [lookout.hill(F64(aside) / 12.0)]) {
+      expect gate.echo.received <= before[at].echo.received
+      if read_gate(gate, 260) == :no_echo { expect read_gate(before[at], 260) == :no_echo }
+    }
   }
 }
