@@ -25,6 +25,8 @@ None.
 12. A coast changes no reading, mark or pick. Without one, the pictures and the key have no trace of
     it, even in a legend.
 13. Every legend fits its page.
+14. A hill that the radar doesn't stand on never makes an echo stronger, and never turns one into
+    "no echo".
 
 ## Other rules that a user would notice
 - Only hills block. A beam that rain has worn out shows "no echo", as on a real radar, and the answer
@@ -32,9 +34,10 @@ None.
 - A beam is blocked when more than half of it is hidden. One that's up to half hidden shows its
   reading, even a calm one, but its silence is shown as missing data, since the radar can't vouch
   for it.
-- A reading's "true speed along the beam" is the wind toward or away from the radar, averaged over
-  the rain that sends the echo back, at the beam's height. It isn't the wind at the ground. The answer
-  shows both.
+- Rain weakens only the part of the beam that passes through it, both up and across. Each part counts
+  toward the rain reading and the true speed by the echo that comes back from it.
+- A reading's "true speed along the beam" is the wind toward or away from the radar, at the beam's
+  height. It isn't the wind at the ground. The answer shows both.
 - A display misleads once it's off by 5 dB of rain, which is one legend color, or by 5 m/s of wind,
   against the truth at the ground.
 - A wind reading also misleads, as a crosswind, where its size is both less than half of the whole

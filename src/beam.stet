@@ -1,5 +1,6 @@
 // Sweeps the beam through the weather. The beam is a bundle of thin lines that rise and spread.
-// Each gate, which is one stretch of one ray, blends what the lines meet there.
+// Each gate, which is one stretch of one ray, blends what the lines meet there. Rain weakens just
+// the lines that pass through it.
 import math { tau }
 import parallel
 import ./plane { Vector, heading }
@@ -27,7 +28,7 @@ pub data Echo {
   widened: Tenths,   // the rain at the ground, blended across the beam's width
   risen: Tenths,     // the same, at the beam's height
   shaded: Tenths,    // without the part that hills hide
-  received: Tenths,  // after the losses in the rain, out and back
+  received: Tenths,  // after each line's loss in the rain, out and back
 }
 
 // Speeds are along the beam, and are positive away from the radar.
@@ -79,50 +80,58 @@ pub fn Site.sweep(self, weather: Weather) -> List<List<Gate>> {
   parallel.filled_by(ray_count, ray => @ray(weather, (F64(ray) + 0.5) * tau / F64(ray_count)))
 }
 
-// The lines that share a heading, one above another.
-data Fan { toward: Vector, share: Int, skyline: List<F64> }
+// The lines that share a heading, one above another. `lost_db` is what each has lost so far, out
+// and back.
+data Fan { toward: Vector, share: Int, skyline: List<F64>, lost_db: List<F64> }
 
 pub fn Site.ray(self, weather: Weather, bearing: F64) -> List<Gate> {
   gate_km = @radar.range_km / F64(gate_count)
   level_part = @radar.elevation_deg.to_radians().cos()
   slopes = upward.map(((widths, share)) => (@slope(widths), share))
-  fans = across(@radar).map(((widths, share)) => {
+  var fans = across(@radar).map(((widths, share)) => {
     toward = heading(bearing + (widths * @radar.beam_width_deg).to_radians())
 
     // A line is hidden if it would be for any of the places that this ray is drawn at.
     skyline = @antenna.skyline(@hills, toward, gate_km, gate_count, swing: half_ray)
-    Fan { toward, share, skyline }
+    Fan { toward, share, skyline, lost_db: List.filled(slopes.size, 0.0) }
   })
 
-  var gates = List<Gate>(), loss_db = 0.0
+  var gates = List<Gate>()
   for gate in 0..gate_count {
     distance = (F64(gate) + 0.5) * gate_km
     var blend = Blend {}
-    for fan in fans {
+    for edit fan in fans {
       column = weather.column(@antenna.place + fan.toward * distance)
       blend.add_ground(column, fan)
-      for (slope, share) in slopes {
-        line = Line {
+
+      // The rain is the same at every height up to the melting level.
+      rain_db = rain_loss(@radar.wavelength, column.ground_dbz) * gate_km / level_part
+      for at, (slope, share) in slopes {
+        height_km = @antenna.line_height(slope, distance)
+
+        // Ice hardly weakens a beam.
+        crossing_db = if height_km < melting_km { rain_db } else { 0.0 }
+        blend.add_line(column, Line {
           toward: fan.toward * level_part,
-          height_km: @antenna.line_height(slope, distance),
+          height_km,
           share: fan.share * share,
           is_hidden: slope <= fan.skyline[gate],
-        }
 
-        blend.add_line(column, line, @radar.wavelength)
+          // The echo from the gate's middle has crossed half of the gate, twice.
+          loss_db: fan.lost_db[at] + crossing_db,
+        })
+
+        fan.lost_db[at] += 2.0 * crossing_db
       }
     }
 
-    // The echo from the gate's middle has crossed half of the gate, twice.
-    crossing_db = blend.loss_per_km() * gate_km / level_part
-    gates.push(blend.gate(loss_db + crossing_db))
-    loss_db += 2.0 * crossing_db
+    gates.push(blend.gate())
   }
 
   gates
 }
 
-data Line { toward: Vector, height_km: F64, share: Int, is_hidden: Bool }
+data Line { toward: Vector, height_km: F64, share: Int, is_hidden: Bool, loss_db: F64 }
 
 // Sums over one gate's lines. A speed counts by the power of its echo, as it does in a real radar.
 data Blend {
@@ -132,8 +141,8 @@ data Blend {
   whole_power: F64 = 0.0,
   clear_share: Int = 0,
   clear_power: F64 = 0.0,
-  clear_speed: F64 = 0.0,
-  clear_loss: F64 = 0.0,
+  received_power: F64 = 0.0,
+  received_speed: F64 = 0.0,
 }
 
 fn Blend.add_ground(edit self, column: Column, fan: Fan) {
@@ -142,45 +151,38 @@ fn Blend.add_ground(edit self, column: Column, fan: Fan) {
   @ground_speed += power * column.wind(0.0).dot(fan.toward)
 }
 
-fn Blend.add_line(edit self, column: Column, line: Line, wavelength: Wavelength) {
-  dbz = column.dbz(line.height_km)
-  power = to_power(dbz) * F64(line.share)
+fn Blend.add_line(edit self, column: Column, line: Line) {
+  power = to_power(column.dbz(line.height_km)) * F64(line.share)
   @whole_share += line.share
   @whole_power += power
   if line.is_hidden { return }
 
+  returned = power * to_power(-line.loss_db)
   @clear_share += line.share
   @clear_power += power
-  @clear_speed += power * column.wind(line.height_km).dot(line.toward)
-
-  // Ice hardly weakens a beam.
-  if line.height_km < melting_km { @clear_loss += rain_loss(wavelength, dbz) * F64(line.share) }
+  @received_power += returned
+  @received_speed += returned * column.wind(line.height_km).dot(line.toward)
 }
 
-fn Blend.loss_per_km(self) -> F64 {
-  if @clear_share == 0 { 0.0 } else { @clear_loss / F64(@clear_share) }
-}
-
-fn Blend.gate(self, loss_db: F64) -> Gate {
+fn Blend.gate(self) -> Gate {
   require 0 <= @clear_share <= @whole_share and @whole_share > 0
 
   // Rounding never passes a hidden line off as clear, or moves the halfway point.
   claim (result.hidden == 0) == (@clear_share == @whole_share)
   claim (result.hidden > 50) == (2 * @clear_share < @whole_share)
 
-  shaded = @to_dbz(@clear_power)
   Gate {
     hidden: (100 * (@whole_share - @clear_share)).ceil_div(@whole_share),
     echo: Echo {
       widened: tenths(@to_dbz(@ground_power)),
       risen: tenths(@to_dbz(@whole_power)),
-      shaded: tenths(shaded),
-      received: tenths(max(shaded - loss_db, dry_dbz)),
+      shaded: tenths(@to_dbz(@clear_power)),
+      received: tenths(@to_dbz(@received_power)),
     },
     widened_speed: tenths(@ground_speed / @ground_power),
 
-    // A gate that's wholly hidden has no speed, and none is ever shown for it.
-    true_speed: if @clear_share == 0 { 0 } else { tenths(@clear_speed / @clear_power) },
+    // A gate that's wholly hidden or worn out has no speed, and none is ever shown for it.
+    true_speed: if @received_power == 0.0 { 0 } else { tenths(@received_speed / @received_power) },
   }
 }
 

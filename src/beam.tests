@@ -106,6 +106,13 @@ test "a short wave never gets through to the far wall" {
   expect gates[160].echo.shaded > 430 and gates[160].echo.received < 0
 }
 
+test "rain that wears out every line leaves no echo" {
+  eye = scene.Eye { radius_km: 1.0, wall_width_km: 1000.0, wall_dbz: 70.0 }
+  radar = Radar { ..usual, wavelength: :x, elevation_deg: 0.2, beam_width_deg: 0.4 }
+  gates = east_ray(Storm { ..ring_storm(0.0, 500.0), eye }, radar)
+  expect gates[10..].all(gate => gate.echo.shaded > 600 and gate.echo.received == -300)
+}
+
 test "a high hill hides the whole beam, and a low one a part" {
   high = Hill { east_km: 20.0, north_km: 0.0, height_m: 1000.0, radius_km: 3.0 }
   gates = east_ray(ring_storm(80.0, 0.0), usual, [high])

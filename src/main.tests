@@ -148,7 +148,7 @@ test "the key has three lines for each place, blocked and out of range too" with
           wind 2.8 toward, ground 3.8 toward of 57.7: crosswind, reads low
         B: 70.50 km east, 75.50 km south, beam 2.3 km up
           rain 37.8, ground 49.2: weakened by rain
-          wind 10.2 toward, unwrapped 41.8 away, ground 46.2 away of 47.9: wrapped
+          wind 10.1 toward, unwrapped 41.9 away, ground 46.2 away of 47.9: wrapped
         C: 95.50 km east, 69.50 km south, beam 2.7 km up
           rain no echo, ground under 10: can be trusted
           wind no echo, ground 6.2 toward of 6.3: no echo, wind unseen
@@ -203,24 +203,24 @@ test "a quiz picks its own places" with scenarios {
     expect run_command("scene.json --out lesson --hour 3 --quiz") == CommandResult {
       stdout: """
         Hour 3, C band, 1.6 deg beam at 0.9 deg, wind limit 26 m/s
-        A: 98.50 km west, 43.50 km north, beam 2.4 km up
+        A: 93.50 km east, 199.50 km north, beam 6.3 km up
+          rain 41.0, ground 48.1: beam too high
+          wind 8.1 toward, ground 10.8 toward of 23.4: crosswind, reads low
+        B: 98.50 km west, 43.50 km north, beam 2.4 km up
           rain missing data, ground 45.1: blocked by a hill
           wind missing data, ground 0.6 toward of 22.2: blocked by a hill
-        B: 69.50 km east, 22.50 km south, beam 1.5 km up
+        C: 69.50 km east, 22.50 km south, beam 1.5 km up
           rain 25.5, ground 51.3: weakened by rain
           wind 7.6 toward, unwrapped 59.6 toward, ground 61.7 toward of 61.9: wrapped
-        C: 89.50 km east, 31.50 km south, beam 2.1 km up
+        D: 89.50 km east, 31.50 km south, beam 2.1 km up
           rain no echo, ground 35.0: weakened by rain
           wind no echo, ground 44.6 toward of 52.2: no echo, wind unseen
-        D: 17.50 km east, 75.50 km south, beam 1.6 km up
+        E: 17.50 km east, 75.50 km south, beam 1.6 km up
           rain 29.5, ground 31.8: can be trusted
           wind 24.1 away, ground 25.2 away of 40.7: can be trusted
-        E: 17.50 km west, 174.50 km south, beam 4.6 km up
-          rain 37.7, ground 45.0: partly blocked
+        F: 17.50 km west, 174.50 km south, beam 4.6 km up
+          rain 37.6, ground 45.0: partly blocked
           wind 1.5 toward, ground 1.3 toward of 20.9: crosswind, reads low
-        F: 213.50 km east, 199.50 km south, beam 9.6 km up
-          rain 23.6, ground 49.7: beam too high
-          wind 9.2 toward, ground 11.5 toward of 21.5: crosswind, reads low
 
         """,
     }
@@ -236,23 +236,20 @@ test "a quiz letters its picks after the given places" with scenarios {
           rain no echo, ground under 10: can be trusted
           wind no echo, ground 1.0 away of 3.2: no echo, wind unseen
         B: 33.67 km east, 171.00 km north, beam 6.4 km up
-          rain 42.9, ground 50.1: beam too high
+          rain 42.7, ground 50.1: beam too high
           wind 15.1 toward, ground 18.1 toward of 19.2: can be trusted
-        C: 62.33 km west, 137.00 km north, beam 5.3 km up
-          rain 34.7, ground 39.8: beam too high
-          wind 27.5 toward, ground 34.3 toward of 57.4: beam too high
-        D: 75.67 km west, 125.00 km north, beam 5.1 km up
-          rain 40.3, ground 42.5: can be trusted
-          wind 13.5 away, ground 21.2 away of 58.9: beam too wide
-        E: 47.00 km west, 120.33 km north, beam 4.4 km up
-          rain 45.5, ground 48.3: can be trusted
-          wind 20.0 away, unwrapped 44.0 toward, ground 52.1 toward of 67.8: wrapped
-        F: 33.67 km west, 118.33 km north, beam 4.1 km up
-          rain 42.2, ground 45.2: can be trusted
-          wind 29.9 toward, ground 34.2 toward of 44.4: can be trusted
-        G: 53.00 km west, 107.00 km north, beam 4.0 km up
-          rain 44.0, ground 46.8: can be trusted
-          wind 16.6 away, ground 19.5 away of 62.9: crosswind, reads low
+        C: 63.67 km west, 133.67 km north, beam 5.2 km up
+          rain 43.6, ground 49.2: beam too high
+          wind 25.4 toward, ground 32.7 toward of 64.5: beam too high
+        D: 47.00 km west, 120.33 km north, beam 4.4 km up
+          rain 45.3, ground 48.3: can be trusted
+          wind 20.1 away, unwrapped 43.9 toward, ground 52.1 toward of 67.8: wrapped
+        E: 82.33 km west, 117.67 km north, beam 5.0 km up
+          rain 30.2, ground 29.9: can be trusted
+          wind 27.6 away, ground 32.1 away of 48.9: can be trusted
+        F: 53.00 km west, 107.00 km north, beam 4.0 km up
+          rain 43.9, ground 46.8: can be trusted
+          wind 16.7 away, ground 19.5 away of 62.9: crosswind, reads low
 
         """,
     }
@@ -304,7 +301,7 @@ test "with a coast, each place's first line ends with its distance from it" with
         Hour 0, C band, 1.6 deg beam at 0.9 deg, wind limit 26 m/s
         A: 70.50 km east, 75.50 km south, beam 2.3 km up, 32.8 km from the coast
           rain 37.8, ground 49.2: weakened by rain
-          wind 10.2 toward, unwrapped 41.8 away, ground 46.2 away of 47.9: wrapped
+          wind 10.1 toward, unwrapped 41.9 away, ground 46.2 away of 47.9: wrapped
         B: 95.50 km east, 69.50 km south, beam 2.7 km up, 58.0 km from the coast
           rain no echo, ground under 10: can be trusted
           wind no echo, ground 6.2 toward of 6.3: no echo, wind unseen
@@ -330,24 +327,24 @@ test "a coast changes none of a quiz's picks" with scenarios {
     expect run_command("scene.json --out lesson --hour 3 --quiz") == CommandResult {
       stdout: """
         Hour 3, C band, 1.6 deg beam at 0.9 deg, wind limit 26 m/s
-        A: 98.50 km west, 43.50 km north, beam 2.4 km up, 94.0 km from the coast
+        A: 93.50 km east, 199.50 km north, beam 6.3 km up, 119.0 km from the coast
+          rain 41.0, ground 48.1: beam too high
+          wind 8.1 toward, ground 10.8 toward of 23.4: crosswind, reads low
+        B: 98.50 km west, 43.50 km north, beam 2.4 km up, 94.0 km from the coast
           rain missing data, ground 45.1: blocked by a hill
           wind missing data, ground 0.6 toward of 22.2: blocked by a hill
-        B: 69.50 km east, 22.50 km south, beam 1.5 km up, 36.7 km from the coast
+        C: 69.50 km east, 22.50 km south, beam 1.5 km up, 36.7 km from the coast
           rain 25.5, ground 51.3: weakened by rain
           wind 7.6 toward, unwrapped 59.6 toward, ground 61.7 toward of 61.9: wrapped
-        C: 89.50 km east, 31.50 km south, beam 2.1 km up, 53.1 km from the coast
+        D: 89.50 km east, 31.50 km south, beam 2.1 km up, 53.1 km from the coast
           rain no echo, ground 35.0: weakened by rain
           wind no echo, ground 44.6 toward of 52.2: no echo, wind unseen
-        D: 17.50 km east, 75.50 km south, beam 1.6 km up, 28.7 km from the coast
+        E: 17.50 km east, 75.50 km south, beam 1.6 km up, 28.7 km from the coast
           rain 29.5, ground 31.8: can be trusted
           wind 24.1 away, ground 25.2 away of 40.7: can be trusted
-        E: 17.50 km west, 174.50 km south, beam 4.6 km up, 64.0 km from the coast
-          rain 37.7, ground 45.0: partly blocked
+        F: 17.50 km west, 174.50 km south, beam 4.6 km up, 64.0 km from the coast
+          rain 37.6, ground 45.0: partly blocked
           wind 1.5 toward, ground 1.3 toward of 20.9: crosswind, reads low
-        F: 213.50 km east, 199.50 km south, beam 9.6 km up, 153.9 km from the coast
-          rain 23.6, ground 49.7: beam too high
-          wind 9.2 toward, ground 11.5 toward of 21.5: crosswind, reads low
 
         """,
     }
