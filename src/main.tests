@@ -4,7 +4,8 @@ import server/scenarios {
   CommandResult, check_concurrent, read_file, read_file_bytes, run_command, set_disk_fault,
   write_file,
 }
-import ./samples { landfall_source, pinhole_source }
+import ./answer
+import ./samples { landfall_source, pinhole_source, scan_of }
 
 fn with_scene(source: Str, commands: fn()) {
   scenarios.run(main, autostart: false, files: [("scene.json", source)], commands)
@@ -488,6 +489,63 @@ test "an eyewall weakens only the side of the beam that crosses it" with scenari
         A: 11.17 km east, 60.17 km north, beam 0.8 km up
           rain 20.5, ground 23.9: can be trusted
           wind 0.1 away, ground 0.6 toward of 20.8: crosswind, reads low
+
+        """,
+    }
+  })
+}
+
+// The landfall example's storm, with another radar and other hills.
+fn landfall_with(radar: Str, hills: Str) -> Text {
+  (storm, _) = landfall_source.cut_text(`"radar"`)
+  "{storm}\"radar\": {radar}, \"hills\": [{hills}]}"
+}
+
+fn grazed_source() -> Text {
+  landfall_with(
+    radar: `{"wavelength": "x", "range_km": 300}`,
+    hills: `{"east_km": 8, "north_km": -6, "height_m": 45, "radius_km": 3}`,
+  )
+}
+
+test "a hill that grazes a worn-out beam isn't blamed for its silence" with scenarios {
+  with_scene(with_places(grazed_source(), [(120.5, -87.5)]), () => {
+    expect run_command("scene.json --out lesson") == CommandResult {
+      stdout: """
+        Hour 0, X band, 1 deg beam at 0.5 deg, wind limit 26 m/s
+        A: 120.50 km east, 87.50 km south, beam 2.6 km up
+          rain no echo, ground 43.6: weakened by rain
+          wind no echo, ground 25.0 toward of 56.7: no echo, wind unseen
+
+        """,
+    }
+  })
+}
+
+test "a hill that grazes the beam blocks fewer than 100 pixels" {
+  spots = scan_of(scene.parse(grazed_source())).spots
+  expect spots.count(spot => answer.rain_mark(spot) == :blocked) < 100
+}
+
+test "a low hill casts no shadow on dry weather, and a high one hides the rain" with scenarios {
+  source = landfall_with(
+    radar: `{"elevation_deg": 0.3, "beam_width_deg": 1.6, "range_km": 300}`,
+    hills: `
+      {"east_km": 20, "north_km": 0, "height_m": 5, "radius_km": 5},
+      {"east_km": -8, "north_km": -46, "height_m": 900, "radius_km": 12}
+      `,
+  )
+
+  with_scene(with_places(source, [(280.5, 40.5), (-0.5, -211.5)]), () => {
+    expect run_command("scene.json --out lesson") == CommandResult {
+      stdout: """
+        Hour 0, C band, 1.6 deg beam at 0.3 deg, wind limit 26 m/s
+        A: 280.50 km east, 40.50 km north, beam 6.2 km up
+          rain no echo, ground under 10: can be trusted
+          wind no echo, ground 17.9 toward of 25.7: no echo, wind unseen
+        B: 0.50 km west, 211.50 km south, beam 3.8 km up
+          rain missing data, ground 17.8: blocked by a hill
+          wind missing data, ground 3.2 away of 18.9: blocked by a hill
 
         """,
     }
