@@ -110,3 +110,16 @@ test "one more hill never makes an echo stronger, and never turns one into no ec
     }
   }
 }
+
+test "a hill makes missing data just where it hides over half of the beam, or takes its echo" (
+  drawn: Lookout,
+  aside: Share,
+) {
+  for lookout in in_both_forms(drawn) {
+    in_the_open = lookout.ray([])
+    for at, gate in lookout.ray([lookout.hill(F64(aside) / 12.0)]) {
+      has_lost_echo = gate.echo.received < 100 and read_gate(in_the_open[at], 260) is :echo(_, _)
+      expect (read_gate(gate, 260) == :missing) == (gate.hidden > 50 or has_lost_echo)
+    }
+  }
+}
