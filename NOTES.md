@@ -32,8 +32,8 @@ None.
 - Only hills block. A beam that rain has worn out shows "no echo", as on a real radar, and the answer
   marks the place as weakened.
 - A beam is blocked when more than half of it is hidden. One that's up to half hidden shows its
-  reading, even a calm one, but its silence is shown as missing data, since the radar can't vouch
-  for it.
+  reading, even a calm one. If it has no echo, it's blocked just where it would have one with none of
+  it hidden. Elsewhere it shows "no echo", and is marked by the usual rules.
 - Rain weakens only the part of the beam that passes through it, both up and across. Each part counts
   toward the rain reading and the true speed by the echo that comes back from it.
 - A reading's "true speed along the beam" is the wind toward or away from the radar, at the beam's

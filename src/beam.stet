@@ -35,6 +35,7 @@ pub data Echo {
 pub data Gate {
   hidden: Percent,  // of the beam's power. It's rounded up, so 0 means that none is.
   echo: Echo,
+  unhidden_echo: Tenths,  // what would be received if none of the beam were hidden
   widened_speed: Tenths,  // the wind at the ground, blended across the beam's width
   true_speed: Tenths,     // the wind at the beam's height, which a radar with no limit would read
 }
@@ -139,6 +140,7 @@ data Blend {
   ground_power: F64 = 0.0,
   ground_speed: F64 = 0.0,
   whole_power: F64 = 0.0,
+  unhidden_power: F64 = 0.0,
   clear_share: Int = 0,
   clear_power: F64 = 0.0,
   received_power: F64 = 0.0,
@@ -153,11 +155,12 @@ fn Blend.add_ground(edit self, column: Column, fan: Fan) {
 
 fn Blend.add_line(edit self, column: Column, line: Line) {
   power = to_power(column.dbz(line.height_km)) * F64(line.share)
+  returned = power * to_power(-line.loss_db)
   @whole_share += line.share
   @whole_power += power
+  @unhidden_power += returned
   if line.is_hidden { return }
 
-  returned = power * to_power(-line.loss_db)
   @clear_share += line.share
   @clear_power += power
   @received_power += returned
@@ -179,6 +182,7 @@ fn Blend.gate(self) -> Gate {
       shaded: tenths(@to_dbz(@clear_power)),
       received: tenths(@to_dbz(@received_power)),
     },
+    unhidden_echo: tenths(@to_dbz(@unhidden_power)),
     widened_speed: tenths(@ground_speed / @ground_power),
 
     // A gate that's wholly hidden or worn out has no speed, and none is ever shown for it.

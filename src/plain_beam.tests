@@ -118,6 +118,7 @@ fn compare_ray(site: Site, weather: Weather, bearing_deg: F64) {
 
     received = over_beam(samples, line => if line.is_clear { line.echo } else { 0.0 })
     expect rounds_to(dbz_of(received), gate.echo.received)
+    expect rounds_to(dbz_of(over_beam(samples, line => line.echo)), gate.unhidden_echo)
 
     widened = average(samples, line => line.ground_speed, line => line.weight * line.ground_rain)
     expect rounds_to(widened, gate.widened_speed)

@@ -23,9 +23,11 @@ pub fn read_gate(gate: Gate?, limit: Limit) -> Reading {
     dbz == seen.echo.received and dbz >= 100 and speed == wrap(seen.true_speed, limit)
   }
 
-  // The radar only reports dry weather where all of its beam arrived, and nothing came back.
+  // The radar only reports dry weather where nothing came back, and no hill can be the reason.
   claim (result is :no_echo)
-    == (gate is some(seen) and seen.hidden == 0 and seen.echo.received < 100)
+    == (gate is some(seen)
+      and seen.echo.received < 100
+      and (seen.hidden == 0 or (seen.hidden <= 50 and seen.unhidden_echo < 100)))
 
   reached = gate else return :missing
   if is_blocked(reached) { return :missing }
@@ -33,13 +35,15 @@ pub fn read_gate(gate: Gate?, limit: Limit) -> Reading {
   :echo(reached.echo.received, wrap(reached.true_speed, limit))
 }
 
-// Silence from a beam that's even partly hidden could be rain that the hill hid.
+// A beam that's up to half hidden is only blocked if the hills are why it has no echo.
 pub fn is_blocked(gate: Gate) -> Bool {
   claim if gate.hidden > 50 { result }
   claim if gate.hidden == 0 { not result }
-  claim if 0 < gate.hidden <= 50 { result == (gate.echo.received < 100) }
+  claim if 0 < gate.hidden <= 50 {
+    result == (gate.echo.received < 100 and gate.unhidden_echo >= 100)
+  }
 
-  gate.hidden > 50 or (gate.hidden > 0 and gate.echo.received < weakest_echo)
+  gate.hidden > 50 or (gate.hidden > 0 and gate.echo.received < weakest_echo <= gate.unhidden_echo)
 }
 
 // A speed past one end of the radar's scale comes back in at the other.

@@ -13,9 +13,14 @@ test "a clear gate reads as rain from 10 dBZ up" {
 test "out of range and behind a hill are missing" {
   expect read_gate(none, 260) == :missing
   expect read_gate(Gate { ..steady_gate(400, 0), hidden: 51 }, 260) == :missing
+  expect read_gate(Gate { ..steady_gate(-300, 0), hidden: 51 }, 260) == :missing
 }
 
-test "a partly hidden beam shows its echo, but its silence is missing" {
+test "a partly hidden beam shows its echo, and its silence is missing if a hill took the echo" {
   expect read_gate(Gate { ..steady_gate(400, 0), hidden: 50 }, 260) == :echo(400, 0)
-  expect read_gate(Gate { ..steady_gate(99, 0), hidden: 1 }, 260) == :missing
+  for hidden in [1, 50] {
+    silent = Gate { ..steady_gate(99, 0), hidden }
+    expect read_gate(silent, 260) == :no_echo
+    expect read_gate(Gate { ..silent, unhidden_echo: 100 }, 260) == :missing
+  }
 }

@@ -41,6 +41,7 @@ pub fn steady_gate(dbz: Tenths, speed: Tenths) -> Gate {
   Gate {
     hidden: 0,
     echo: Echo { widened: dbz, risen: dbz, shaded: dbz, received: dbz },
+    unhidden_echo: dbz,
     widened_speed: speed,
     true_speed: speed,
   }

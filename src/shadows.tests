@@ -1,7 +1,7 @@
 // Checks a ray against what the hills hide of the places that it's drawn at, which are all within
 // a quarter of a degree of it, and against the same ray without a hill. This shares no terrain with
 // the program.
-import ./beam { Site }
+import ./beam { Gate, Site }
 import ./reading { read_gate }
 import ./samples { Degrees, Lookout, Small, even_wind_storm, ring_storm }
 import ./scene { Hill, Radar, Storm }
@@ -24,8 +24,8 @@ fn setting_of(beam_width_deg: scene.BeamWidth, hill_deg: F64, shape: [Small; 3])
   }
 }
 
-// What the radar reports 150 km out along a ray.
-fn Setting.reading(self, storm: Storm, ray_deg: F64) -> reading.Reading {
+// The gate that's 150 km out along a ray.
+fn Setting.gate(self, storm: Storm, ray_deg: F64) -> Gate {
   hill = Hill {
     east_km: @hill_km * @hill_deg.to_radians().sin(),
     north_km: @hill_km * @hill_deg.to_radians().cos(),
@@ -34,7 +34,7 @@ fn Setting.reading(self, storm: Storm, ray_deg: F64) -> reading.Reading {
   }
 
   weather = Weather.at_hour(storm, 0.0) else panic("starts at hour 0")
-  read_gate(Site(@radar, [hill]).ray(weather, ray_deg.to_radians())[300], 260)
+  Site(@radar, [hill]).ray(weather, ray_deg.to_radians())[300]
 }
 
 // Whether a line from the antenna is over 5 m deep in the hill, as it passes the summit.
@@ -48,7 +48,7 @@ fn Setting.hides(self, bearing_deg: F64, widths_up: F64) -> Bool {
 
 type Narrow = Int where 1 <= it <= 20
 
-test "a place behind a hill is never shown as clear, wherever in its ray it is" (
+test "a place behind a hill is never taken as clear, wherever in its ray it is" (
   width: Narrow,
   degrees: Degrees,
   hill_aside: Share,
@@ -57,20 +57,20 @@ test "a place behind a hill is never shown as clear, wherever in its ray it is" 
   ray_deg = F64(degrees) + 0.25
   width_deg = F64(width) / 10.0
   setting = setting_of(width_deg, ray_deg + F64(hill_aside) / 200.0, shape)
-  in_dry = setting.reading(ring_storm(3000.0, 0.0), ray_deg)
-  in_rain = setting.reading(even_wind_storm(), ray_deg)
+  in_dry = setting.gate(ring_storm(3000.0, 0.0), ray_deg)
+  in_rain = setting.gate(even_wind_storm(), ray_deg)
   for aside in -25..=25 {
     place_deg = ray_deg + F64(aside) / 100.0
-    if setting.hides(place_deg, -0.5) { expect in_dry == :missing }
+    if setting.hides(place_deg, -0.5) { expect in_dry.hidden > 0 }
 
     // The hill is round, so if it hides these two lines, it hides over half of the beam.
     if [-0.5, 0.5].all(widths => setting.hides(place_deg + widths * width_deg, 0.0)) {
-      expect in_rain == :missing
+      expect read_gate(in_dry, 260) == :missing and read_gate(in_rain, 260) == :missing
     }
   }
 }
 
-test "a hill anywhere inside a beam of any width keeps its silence from being shown as clear" (
+test "a hill anywhere inside a beam of any width hides some of it" (
   width_deg: scene.BeamWidth,
   degrees: Degrees,
   hill_aside: Share,
@@ -79,7 +79,7 @@ test "a hill anywhere inside a beam of any width keeps its silence from being sh
   ray_deg = F64(degrees) + 0.25
   setting = setting_of(width_deg, ray_deg + width_deg * F64(hill_aside) / 200.0, shape)
   if setting.hides(setting.hill_deg, -0.5) {
-    expect setting.reading(ring_storm(3000.0, 0.0), ray_deg) == :missing
+    expect setting.gate(ring_storm(3000.0, 0.0), ray_deg).hidden > 0
   }
 }
 
