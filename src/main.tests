@@ -239,18 +239,21 @@ test "a quiz letters its picks after the given places" with scenarios {
         B: 33.67 km east, 171.00 km north, beam 6.4 km up
           rain 42.7, ground 50.1: beam too high
           wind 15.1 toward, ground 18.1 toward of 19.2: can be trusted
-        C: 63.67 km west, 133.67 km north, beam 5.2 km up
-          rain 43.6, ground 49.2: beam too high
-          wind 25.4 toward, ground 32.7 toward of 64.5: beam too high
-        D: 47.00 km west, 120.33 km north, beam 4.4 km up
+        C: 61.00 km west, 137.00 km north, beam 5.3 km up
+          rain 36.7, ground 39.9: can be trusted
+          wind 28.1 toward, ground 37.6 toward of 57.7: beam too high
+        D: 74.33 km west, 125.00 km north, beam 5.1 km up
+          rain 43.3, ground 46.3: can be trusted
+          wind 13.2 away, ground 21.2 away of 61.8: beam too wide
+        E: 47.00 km west, 120.33 km north, beam 4.4 km up
           rain 45.3, ground 48.3: can be trusted
           wind 20.1 away, unwrapped 43.9 toward, ground 52.1 toward of 67.8: wrapped
-        E: 82.33 km west, 117.67 km north, beam 5.0 km up
-          rain 30.2, ground 29.9: can be trusted
-          wind 27.6 away, ground 32.1 away of 48.9: can be trusted
         F: 53.00 km west, 107.00 km north, beam 4.0 km up
           rain 43.9, ground 46.8: can be trusted
           wind 16.7 away, ground 19.5 away of 62.9: crosswind, reads low
+        G: 59.00 km west, 93.67 km north, beam 3.7 km up
+          rain 26.7, ground 28.4: can be trusted
+          wind 29.8 away, ground 34.0 away of 44.4: can be trusted
 
         """,
     }
@@ -482,13 +485,16 @@ const small_wall_source: Str = `
   `
 
 test "an eyewall weakens only the side of the beam that crosses it" with scenarios {
-  with_scene(with_places(small_wall_source, [(11.2, 60.2)]), () => {
+  with_scene(with_places(small_wall_source, [(11.2, 60.2), (-0.5, 36.8)]), () => {
     expect run_command("scene.json --out lesson") == CommandResult {
       stdout: """
         Hour 0, X band, 10 deg beam at 0.5 deg, wind limit 26 m/s
         A: 11.17 km east, 60.17 km north, beam 0.8 km up
           rain 20.5, ground 23.9: can be trusted
           wind 0.1 away, ground 0.6 toward of 20.8: crosswind, reads low
+        B: 0.50 km west, 36.83 km north, beam 0.4 km up
+          rain 29.7, ground 41.5: weakened by rain
+          wind 23.5 toward, ground 4.4 away of 40.1: weakened by rain
 
         """,
     }
@@ -546,6 +552,34 @@ test "a low hill casts no shadow on dry weather, and a high one hides the rain" 
         B: 0.50 km west, 211.50 km south, beam 3.8 km up
           rain missing data, ground 17.8: blocked by a hill
           wind missing data, ground 3.2 away of 18.9: blocked by a hill
+
+        """,
+    }
+  })
+}
+
+// A hill hides one side of a low beam, and the wind differs from one side to the other.
+const half_hidden_source: Str = `
+  {
+    "storm": {
+      "eye": {"radius_km": 2, "wall_width_km": 4, "wall_dbz": 50},
+      "hemisphere": "south",
+      "winds": {"max_mps": 75},
+      "track": [{"hour": 0, "east_km": 0, "north_km": 30}]
+    },
+    "radar": {"beam_width_deg": 4, "range_km": 60, "wavelength": "s"},
+    "hills": [{"east_km": 0.98, "north_km": 10, "height_m": 2000, "radius_km": 1}]
+  }
+  `
+
+test "a hill's effect on the wind is blamed on the hill" with scenarios {
+  with_scene(with_places(half_hidden_source, [(0.1, 27.7)]), () => {
+    expect run_command("scene.json --out lesson") == CommandResult {
+      stdout: """
+        Hour 0, S band, 4 deg beam at 0.5 deg, wind limit 26 m/s
+        A: 0.10 km east, 27.70 km north, beam 0.3 km up
+          rain 26.6, ground 25.6: can be trusted
+          wind 17.0 away, ground 6.6 away of 43.2: partly blocked
 
         """,
     }

@@ -103,7 +103,7 @@ del DRY["storm"]["shield"]
 
 check(example("landfall"), [(77.5, -48.5), (70.5, -75.5), (95, -70), (-20.5, -126.5), (-300, 299), (100.5, 0.5)])
 check(example("landfall"), [], ["--hour", "3", "--quiz"], picks=6)
-check(example("pinhole"), [(-60.3, 120.3)], ["--quiz"], picks=5)
+check(example("pinhole"), [(-60.3, 120.3)], ["--quiz"], picks=6)
 check(drizzle(), [(25.05, -4.95), (27.05, -4.95), (10.05, 20.05), (-4.95, -4.95)])
 check(DRY, [], ["--quiz"], picks=1)
 
