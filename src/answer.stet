@@ -21,11 +21,9 @@ pub fn rain_mark(spot: Spot) -> Mark {
   claim (result == :out_of_range) == (spot.gate is none)
   claim (result == :blocked) == (spot.gate is some(gate) and is_blocked(gate))
 
-  // A cause is only blamed if it pushes the way that the display is wrong, and no other does more.
   claim if spot.gate is some(gate) and result is not :trustworthy | :blocked {
-    rain_blame(result, gate, spot.truth) > 0 and every other: Mark {
-      rain_blame(other, gate, spot.truth) <= rain_blame(result, gate, spot.truth)
-    }
+    echo = gate.echo
+    is_main_cause(result, spot.truth.dbz, echo.widened, echo.risen, echo.shaded, echo.received)
   }
 
   reached = spot.gate else return :out_of_range
@@ -44,17 +42,29 @@ pub fn rain_mark(spot: Spot) -> Mark {
   ])
 }
 
-// How much a cause adds to the size of the rain's error.
-spec fn rain_blame(cause: Mark, gate: Gate, truth: Truth) -> Int {
-  change = match cause {
-    :too_wide => gate.echo.widened - truth.dbz
-    :too_high => gate.echo.risen - gate.echo.widened
-    :partly_blocked => gate.echo.shaded - gate.echo.risen
-    :weakened => gate.echo.received - gate.echo.shaded
-    else => 0
+// The cause pushes the way that the display is wrong, no other does more, and no earlier one does
+// as much.
+spec fn is_main_cause(
+  cause: Mark,
+  truth: Int,
+  widened: Int,
+  risen: Int,
+  shaded: Int,
+  received: Int,
+) -> Bool {
+  (width, height, hills, rain) = if received > truth {
+    (widened - truth, risen - widened, shaded - risen, received - shaded)
+  } else {
+    (truth - widened, widened - risen, risen - shaded, shaded - received)
   }
 
-  if gate.echo.received > truth.dbz { change } else { -change }
+  match cause {
+    :too_wide => width > 0 and width >= max(height, max(hills, rain))
+    :too_high => height > max(0, width) and height >= max(hills, rain)
+    :partly_blocked => hills > max(0, max(width, height)) and hills >= rain
+    :weakened => rain > max(max(0, width), max(height, hills))
+    else => false
+  }
 }
 
 pub fn wind_mark(spot: Spot, limit: Limit) -> Mark {
@@ -79,7 +89,7 @@ pub fn wind_mark(spot: Spot, limit: Limit) -> Mark {
   // A good reading is never marked, and a crosswind never takes the place of another fault.
   claim if read_gate(spot.gate, limit) is :echo(_, shown) {
     match result {
-      :too_wide | :too_high => (shown - spot.truth.along).abs() >= 50
+      :too_wide | :too_high | :partly_blocked | :weakened => (shown - spot.truth.along).abs() >= 50
       :crosswind => (shown - spot.truth.along).abs() < 50
         and spot.truth.speed > 2 * shown.abs()
         and spot.truth.speed >= shown.abs() + 50
@@ -87,11 +97,14 @@ pub fn wind_mark(spot: Spot, limit: Limit) -> Mark {
     }
   }
 
-  // Of the beam's width and its height, the one that adds more to the error is blamed.
-  claim if spot.gate is some(gate) and result is :too_wide | :too_high {
-    by_width = (gate.widened_speed - spot.truth.along).abs()
-    by_height = (gate.true_speed - gate.widened_speed).abs()
-    if result == :too_wide { by_width >= by_height } else { by_height >= by_width }
+  // A reading that's off and isn't wrapped is traced to its cause, just as rain is.
+  claim if spot.gate is some(gate)
+      and read_gate(gate, limit) is :echo(_, shown)
+      and result != :wrapped
+      and (shown - spot.truth.along).abs() >= 50 {
+    is_main_cause(
+      result, spot.truth.along, gate.widened_speed, gate.risen_speed, gate.shaded_speed, shown,
+    )
   }
 
   claim (result == :unseen) == (read_gate(spot.gate, limit) is :no_echo)

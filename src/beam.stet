@@ -31,13 +31,16 @@ pub data Echo {
   received: Tenths,  // after each line's loss in the rain, out and back
 }
 
-// Speeds are along the beam, and are positive away from the radar.
+// Speeds are along the beam, and are positive away from the radar. They have the echo's four
+// stages.
 pub data Gate {
   hidden: Percent,  // of the beam's power. It's rounded up, so 0 means that none is.
   echo: Echo,
   unhidden_echo: Tenths,  // what would be received if none of the beam were hidden
   widened_speed: Tenths,  // the wind at the ground, blended across the beam's width
-  true_speed: Tenths,     // the wind at the beam's height, which a radar with no limit would read
+  risen_speed: Tenths,    // the same, at the beam's height
+  shaded_speed: Tenths,   // without the part that hills hide
+  true_speed: Tenths,     // after the losses in the rain, which a radar with no limit would read
 }
 
 // Where each of a row of lines is, in beam widths from the middle, and its share of the power. The
@@ -140,9 +143,11 @@ data Blend {
   ground_power: F64 = 0.0,
   ground_speed: F64 = 0.0,
   whole_power: F64 = 0.0,
+  whole_speed: F64 = 0.0,
   unhidden_power: F64 = 0.0,
   clear_share: Int = 0,
   clear_power: F64 = 0.0,
+  clear_speed: F64 = 0.0,
   received_power: F64 = 0.0,
   received_speed: F64 = 0.0,
 }
@@ -156,15 +161,18 @@ fn Blend.add_ground(edit self, column: Column, fan: Fan) {
 fn Blend.add_line(edit self, column: Column, line: Line) {
   power = to_power(column.dbz(line.height_km)) * F64(line.share)
   returned = power * to_power(-line.loss_db)
+  speed = column.wind(line.height_km).dot(line.toward)
   @whole_share += line.share
   @whole_power += power
+  @whole_speed += power * speed
   @unhidden_power += returned
   if line.is_hidden { return }
 
   @clear_share += line.share
   @clear_power += power
+  @clear_speed += power * speed
   @received_power += returned
-  @received_speed += returned * column.wind(line.height_km).dot(line.toward)
+  @received_speed += returned * speed
 }
 
 fn Blend.gate(self) -> Gate {
@@ -183,11 +191,16 @@ fn Blend.gate(self) -> Gate {
       received: tenths(@to_dbz(@received_power)),
     },
     unhidden_echo: tenths(@to_dbz(@unhidden_power)),
-    widened_speed: tenths(@ground_speed / @ground_power),
-
-    // A gate that's wholly hidden or worn out has no speed, and none is ever shown for it.
-    true_speed: if @received_power == 0.0 { 0 } else { tenths(@received_speed / @received_power) },
+    widened_speed: mean_speed(@ground_speed, @ground_power),
+    risen_speed: mean_speed(@whole_speed, @whole_power),
+    shaded_speed: mean_speed(@clear_speed, @clear_power),
+    true_speed: mean_speed(@received_speed, @received_power),
   }
+}
+
+// A gate that's wholly hidden or worn out has no speed, and none is ever shown for it.
+fn mean_speed(summed_speed: F64, summed_power: F64) -> Tenths {
+  if summed_power == 0.0 { 0 } else { tenths(summed_speed / summed_power) }
 }
 
 fn Blend.to_dbz(self, summed_power: F64) -> F64 {

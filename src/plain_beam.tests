@@ -121,7 +121,11 @@ fn compare_ray(site: Site, weather: Weather, bearing_deg: F64) {
     expect rounds_to(dbz_of(over_beam(samples, line => line.echo)), gate.unhidden_echo)
 
     widened = average(samples, line => line.ground_speed, line => line.weight * line.ground_rain)
+    risen = average(samples, line => line.speed, line => line.weight * line.rain)
+    unweakened = average(clear, line => line.speed, line => line.weight * line.rain)
     expect rounds_to(widened, gate.widened_speed)
+    expect rounds_to(risen, gate.risen_speed)
+    expect rounds_to(unweakened, gate.shaded_speed)
 
     // An echo that's too faint for a float to hold has no speed to compare.
     if clear.is_empty() or received > 1e-300 {

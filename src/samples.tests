@@ -43,6 +43,8 @@ pub fn steady_gate(dbz: Tenths, speed: Tenths) -> Gate {
     echo: Echo { widened: dbz, risen: dbz, shaded: dbz, received: dbz },
     unhidden_echo: dbz,
     widened_speed: speed,
+    risen_speed: speed,
+    shaded_speed: speed,
     true_speed: speed,
   }
 }
