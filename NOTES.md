@@ -27,6 +27,7 @@ None.
 13. Every legend fits its page.
 14. A hill that the radar doesn't stand on never makes an echo stronger, and never turns one into
     "no echo".
+15. Where a reading is off and isn't wrapped, its mark names the cause that adds most to the error.
 
 ## Other rules that a user would notice
 - Only hills block. A beam that rain has worn out shows "no echo", as on a real radar, and the answer
@@ -49,7 +50,9 @@ None.
 - A caption rounds the hour and the beam's angles to two decimals.
 - An echo under 10 dBZ is "no echo", and gives no wind. A reading of up to 2 m/s is "calm".
 - A place gets one mark for rain and one for wind. Wrapping comes before any other fault of a wind
-  reading, and a crosswind comes last. Otherwise the mark names the cause that adds most to the error.
+  reading, and a crosswind comes last.
+- Rain and wind have the same four causes, added in this order: the beam's width, its height, the
+  hills, and the loss in rain. A tie goes to the earlier one.
 - The answer's maps of the true rain and the true ground wind aren't displays, so they show the
   weather behind hills and out of range too.
 - The answer draws a hill at least three pixels wide, though the track, the rings and the coast may
@@ -74,7 +77,8 @@ None.
   A place within a hundredth of a micrometer of a line between pixels is on that line.
 - A refusal names every place that's off the map, and every pair that's too close.
 - To `--quiz`, "beam too high" for rain and for wind are different marks, and so is "beam too wide".
-  A place has the marks of its own pixel. A pick's five by five pixels are all on the map.
+  It doesn't pick for wind that's "partly blocked" or "weakened by rain". A place has the marks of its
+  own pixel. A pick's five by five pixels are all on the map.
 - If the key can't be printed, the run fails, though its pictures stay saved.
 - A sweep is 720 rays of 400 gates, on a map of 600 pixels. Range is measured along the ground.
 - A pixel shows its nearest ray and gate, so rain that's thinner than those can be missed. The answer

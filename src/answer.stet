@@ -1,5 +1,5 @@
 // Judges each spot of a display against the truth at the ground, and names what misleads there.
-import ./beam { Gate }
+import ./beam { Gate, Tenths }
 import ./palette { Mark }
 import ./reading { Limit, is_blocked, read_gate, weakest_echo }
 import ./scan { Spot, Truth }
@@ -34,12 +34,7 @@ pub fn rain_mark(spot: Spot) -> Mark {
   is_dry = max(echo.received, spot.truth.dbz) < weakest_echo
   if is_dry or error.abs() < rain_tolerance { return :trustworthy }
 
-  main_cause(error, [
-    (:too_wide, echo.widened - spot.truth.dbz),
-    (:too_high, echo.risen - echo.widened),
-    (:partly_blocked, echo.shaded - echo.risen),
-    (:weakened, echo.received - echo.shaded),
-  ])
+  main_cause(spot.truth.dbz, echo.widened, echo.risen, echo.shaded, echo.received)
 }
 
 // The cause pushes the way that the display is wrong, no other does more, and no earlier one does
@@ -124,12 +119,10 @@ pub fn wind_mark(spot: Spot, limit: Limit) -> Mark {
 }
 
 fn unwrapped_mark(gate: Gate, truth: Truth) -> Mark {
-  error = gate.true_speed - truth.along
-  if error.abs() >= wind_tolerance {
-    return main_cause(error, [
-      (:too_wide, gate.widened_speed - truth.along),
-      (:too_high, gate.true_speed - gate.widened_speed),
-    ])
+  if (gate.true_speed - truth.along).abs() >= wind_tolerance {
+    return main_cause(
+      truth.along, gate.widened_speed, gate.risen_speed, gate.shaded_speed, gate.true_speed,
+    )
   }
 
   // The reading is right along the beam, but most of the wind may blow across it.
@@ -141,8 +134,23 @@ fn unwrapped_mark(gate: Gate, truth: Truth) -> Mark {
   }
 }
 
-// The parts add up to the error. This picks the one that pushes furthest in the error's direction.
-fn main_cause(error: Int, parts: [(Mark, Int)]) -> Mark {
-  (cause, _) = parts.max_by(((_, part)) => part * error.sign()) else panic("there are causes")
+// Each step from the truth to the reading adds one cause. This picks the step that goes furthest in
+// the error's direction, and the first of equals.
+fn main_cause(
+  truth: Tenths,
+  widened: Tenths,
+  risen: Tenths,
+  shaded: Tenths,
+  received: Tenths,
+) -> Mark {
+  steps: [(Mark, Int); 4] = [
+    (:too_wide, widened - truth),
+    (:too_high, risen - widened),
+    (:partly_blocked, shaded - risen),
+    (:weakened, received - shaded),
+  ]
+
+  direction = (received - truth).sign()
+  (cause, _) = steps.max_by(((_, step)) => step * direction) else panic("there are causes")
   cause
 }

@@ -53,6 +53,38 @@ test "a strong wind isn't wrapped if the beam crosses it, or passes above it" {
   expect wind_case(300, 300, 210, 200) == :too_wide
 }
 
+// The wind at the ground is 10 m/s along the beam, and the reading has these four stages.
+fn wind_cause(
+  widened_speed: Tenths,
+  risen_speed: Tenths,
+  shaded_speed: Tenths,
+  true_speed: Tenths,
+) -> Mark {
+  gate = Gate { ..steady_gate(300, true_speed), widened_speed, risen_speed, shaded_speed }
+  wind_mark(Spot { gate, truth: Truth { dbz: 300, along: 100, speed: 100 } }, 260)
+}
+
+test "a hill or rain can be the wind's main cause, unless it's wrapped" {
+  expect wind_cause(110, 120, 160, 170) == :partly_blocked
+  expect wind_cause(90, 80, 70, 30) == :weakened
+  expect wind_cause(100, 140, -100, 160) == :weakened
+  expect wind_cause(100, 100, 100, 149) == :trustworthy
+  expect wind_cause(100, 100, 261, 261) == :wrapped
+}
+
+test "a tie goes to the cause that's added first, for rain and for wind" {
+  cases: List<([Tenths; 4], Mark)> = [
+    ([130, 160, 190, 220], :too_wide),
+    ([100, 130, 160, 190], :too_high),
+    ([100, 100, 130, 160], :partly_blocked),
+  ]
+
+  for ([widened, risen, shaded, received], mark) in cases {
+    expect wind_cause(widened, risen, shaded, received) == mark
+    expect rain_case(400, 500 - widened, 500 - risen, 500 - shaded, 500 - received) == mark
+  }
+}
+
 test "a crosswind reads under half of the wind, and at least 5 m/s short of it" {
   cases: List<(Tenths, Tenths, Mark)> = [
     (100, 200, :trustworthy),

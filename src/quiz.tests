@@ -36,7 +36,7 @@ fn spot_of(topic: Topic, dbz: Tenths = 400, speed: Tenths = 200) -> Spot {
     :rain(:partly_blocked) => Gate { ..clear, hidden: 40, echo: faded }
     :rain(:blocked) => Gate { ..clear, hidden: 100 }
     :wind(:wrapped) => steady_gate(dbz, 300)
-    :wind(:too_high) => Gate { ..clear, true_speed: slow }
+    :wind(:too_high) => Gate { ..steady_gate(dbz, slow), widened_speed: speed }
     :wind(:too_wide) => steady_gate(dbz, slow)
     :wind(:crosswind) => return Spot {
       gate: steady_gate(dbz, 0),
@@ -80,6 +80,12 @@ test "15 places and a pick for every mark make 26, and the picks run north to so
 
   given = List.filled_by(15, at => Point { x: 599 - 20 * at, y: 599 })
   expect picks(patches, given) == patches.reversed().map(patch => (patch.x, patch.y))
+}
+
+test "wind that a hill or rain has bent isn't picked for" {
+  shaded_speed: Tenths = each(100, 200)
+  gate = Gate { ..steady_gate(400, 200), shaded_speed, true_speed: 100 }
+  expect picks([Patch { x: 100, y: 100, spot: Spot { ..spot_of(:both_trusted), gate } }]) == []
 }
 
 // Each row has two marks that follow one another, too close for both to be picked.

@@ -55,7 +55,16 @@ fn speed_shades() -> List<Swatch> {
 }
 
 const rain_marks: List<Mark> = [:weakened, :too_high, :too_wide, :partly_blocked]
-const wind_marks: List<Mark> = [:wrapped, :too_high, :too_wide, :crosswind, :unseen]
+
+const wind_marks: List<Mark> = [
+  :wrapped,
+  :too_high,
+  :too_wide,
+  :partly_blocked,
+  :weakened,
+  :crosswind,
+  :unseen,
+]
 
 fn marks(own: [Mark]) -> List<Swatch> {
   own.map(mark => Swatch.mark(mark)) + [:mark(:blocked), :mark(:out_of_range), :mark(:trustworthy)]

@@ -31,6 +31,13 @@ test "the other legends count down in even steps" {
   expect labels_of(:layout) == "{heights}; hill; track and eye; missing data"
 }
 
+test "the wind's marks have the hills and the rain after the beam's width" {
+  causes = "beam too high; beam too wide; partly blocked; weakened by rain"
+  unread = "no echo, wind unseen; blocked by a hill; out of range"
+  expect labels_of(:wind_marks)
+    == "wrapped; {causes}; crosswind, reads low; {unread}; can be trusted"
+}
+
 test "pins add two entries to a legend that has missing data, and none to any other" {
   view = each(View.all)
   added = view.page_legend(has_pins: true, has_coast: false)
