@@ -89,6 +89,18 @@ test "two runs into one folder leave the pictures of just one" with scenarios {
   })
 }
 
+test "a disk that fails as the answer is synced leaves all three old pictures" with scenarios {
+  scenarios.run(save_only, autostart: false, files: [("scene.json", "")], () => {
+    expect run_command("old").exit_code == 0
+
+    // The first sync is for the folder's name, and the next two are the displays'.
+    set_disk_fault(:error_after(3))
+    expect run_command("new").exit_code == 3
+    set_disk_fault(:ok)
+    for name in ["rain", "wind", "answer"] { expect read_file("lesson/{name}") == "old" }
+  })
+}
+
 // It rains everywhere, in a wind of 20 m/s from the west. Each pixel is 0.1 km.
 const drizzle_source: Str = `
   {
