@@ -28,6 +28,8 @@ None.
 14. A hill that the radar doesn't stand on never makes an echo stronger, and never turns one into
     "no echo".
 15. Where a reading is off and isn't wrapped, its mark names the cause that adds most to the error.
+16. A disk that's full while the pictures are written or synced never leaves a folder with some old
+    and some new.
 
 ## Other rules that a user would notice
 - Only hills block. A beam that rain has worn out shows "no echo", as on a real radar, and the answer
@@ -95,8 +97,8 @@ None.
 - An unknown name in a scene is refused.
 - A run replaces the pictures of the same format in its folder, but never the scene file. Runs into
   one folder take turns to save.
-- A kill between the three renames that end a run leaves some old pictures and some new, until the
-  next run.
+- If the folder can't be synced after the three renames, the run fails, though all three pictures are
+  new.
 - A later version needn't make the same pictures. So make a lost answer with the version that made
   its displays, or make all three again.
 - No sound is made. The spec names WAV as the format for sound, but describes none.
