@@ -48,6 +48,52 @@ test "a track has to be one that a storm could follow" {
   expect Track.of([]) is none
 }
 
+// In hundredths of an hour and of a km.
+type Start = Int where 0 <= it <= 99_999
+type Span = Int where 1 <= it <= 2500
+type Origin = Int where -500_000 <= it <= -1000
+
+// Each number is the float that's nearest to its decimal, as it would be in a scene file.
+fn point_at(hundredths: Int, east_mm: Int, north_mm: Int) -> TrackPoint {
+  TrackPoint {
+    hour: F64(hundredths) / 100.0,
+    east_km: F64(east_mm) / 1e6,
+    north_km: F64(north_mm) / 1e6,
+  }
+}
+
+test "200 km an hour is accepted and 200.1 isn't, between any hours given to hundredths" (
+  start: Start,
+  span: Span,
+  origin: Origin,
+) {
+  end = min(start + span, 100_000)
+  from_mm = origin * 10_000
+  (east_fifths, north_fifths) = each((5, 0), (3, 4))
+  for (tenths_kmh, is_allowed) in [(2000, true), (2001, false)] {
+    fifth_mm = tenths_kmh * (end - start) * 200
+    track = [
+      point_at(start, from_mm, from_mm),
+      point_at(end, from_mm + east_fifths * fifth_mm, from_mm + north_fifths * fifth_mm),
+    ]
+
+    expect (Track.of(track) is not none) == is_allowed
+  }
+}
+
+// The shortest legs are the ones that rounding changes most.
+test "200 km an hour is accepted in every hundredth of an hour" {
+  for start in 0..100_000 {
+    track = [point_at(start, 4_095_010_000, 0), point_at(start + 1, 4_097_010_000, 0)]
+    expect Track.of(track) is not none
+  }
+}
+
+test "a storm can't jump, however short the time and the distance" {
+  start = TrackPoint { hour: 0.0, east_km: 0.0, north_km: 0.0 }
+  expect Track.of([start, TrackPoint { ..start, hour: 1e-300, east_km: 1e-12 }]) is none
+}
+
 test "a scene has up to 15 places, and none by default" {
   expect parse(landfall_source).places.is_empty()
   place = `{"east_km": 0, "north_km": 0}`
