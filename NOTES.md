@@ -94,6 +94,8 @@ None.
   dips to it skims along it.
 - The storm moves in straight lines between its track's points, and keeps its shape. At a point's
   own hour, it's already on the next leg.
+- A track may be a ten-millionth of a km an hour over its limit, so that rounding never refuses 200
+  between hours that are given to hundredths.
 - An unknown name in a scene is refused.
 - A run replaces the pictures of the same format in its folder, but never the scene file. Runs into
   one folder take turns to save.

@@ -72,8 +72,13 @@ fn is_slow_enough(track: [TrackPoint]) -> Bool {
   every i in 1..track.size { can_travel(track[i - 1], track[i]) }
 }
 
+// Rounding the hours and the places can add a few billionths to the speed of a leg that lasts a
+// hundredth of an hour. The allowance is a speed and not a distance, so no storm can jump.
+const fastest_kmh = 200.0 + 1e-7
+
 fn can_travel(from: TrackPoint, to: TrackPoint) -> Bool {
-  (to.east_km - from.east_km).hypot(to.north_km - from.north_km) <= 200.0 * (to.hour - from.hour)
+  (to.east_km - from.east_km).hypot(to.north_km - from.north_km)
+    <= fastest_kmh * (to.hour - from.hour)
 }
 
 pub data Radar {
