@@ -107,6 +107,23 @@ check(example("pinhole"), [(-60.3, 120.3)], ["--quiz"], picks=6)
 check(drizzle(), [(25.05, -4.95), (27.05, -4.95), (10.05, 20.05), (-4.95, -4.95)])
 check(DRY, [], ["--quiz"], picks=1)
 
+# Wind that's "weakened by rain", and wind that's "partly blocked".
+check({
+    "storm": {
+        "eye": {"radius_km": 3, "wall_width_km": 2, "wall_dbz": 60}, "shield": {"radius_km": 1000, "dbz": 25},
+        "winds": {"max_mps": 50}, "track": [{"hour": 0, "east_km": 0, "north_km": 40}],
+    },
+    "radar": {"wavelength": "x", "range_km": 100, "beam_width_deg": 10},
+}, [(11.2, 60.2), (-0.5, 36.8)])
+check({
+    "storm": {
+        "eye": {"radius_km": 2, "wall_width_km": 4, "wall_dbz": 50}, "hemisphere": "south",
+        "winds": {"max_mps": 75}, "track": [{"hour": 0, "east_km": 0, "north_km": 30}],
+    },
+    "radar": {"beam_width_deg": 4, "range_km": 60, "wavelength": "s"},
+    "hills": [{"east_km": 0.98, "north_km": 10, "height_m": 2000, "radius_km": 1}],
+}, [(0.1, 27.7)])
+
 # Every corner and edge, a tight block, the radar's own cross, and a hill.
 check(example("landfall"), [
     (east, north) for east in (-300, 0, 299) for north in (-300, 0, 299)
