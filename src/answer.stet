@@ -1,5 +1,5 @@
 // Judges each spot of a display against the truth at the ground, and names what misleads there.
-import ./beam { Gate, Tenths }
+import ./beam { Gate, Stages, Tenths }
 import ./palette { Mark }
 import ./reading { Limit, is_blocked, read_gate, weakest_echo }
 import ./scan { Spot, Truth }
@@ -22,8 +22,7 @@ pub fn rain_mark(spot: Spot) -> Mark {
   claim (result == :blocked) == (spot.gate is some(gate) and is_blocked(gate))
 
   claim if spot.gate is some(gate) and result is not :trustworthy | :blocked {
-    echo = gate.echo
-    is_main_cause(result, spot.truth.dbz, echo.widened, echo.risen, echo.shaded, echo.received)
+    is_main_cause(result, spot.truth.dbz, gate.echo)
   }
 
   reached = spot.gate else return :out_of_range
@@ -34,23 +33,17 @@ pub fn rain_mark(spot: Spot) -> Mark {
   is_dry = max(echo.received, spot.truth.dbz) < weakest_echo
   if is_dry or error.abs() < rain_tolerance { return :trustworthy }
 
-  main_cause(spot.truth.dbz, echo.widened, echo.risen, echo.shaded, echo.received)
+  main_cause(spot.truth.dbz, echo)
 }
 
 // The cause pushes the way that the display is wrong, no other does more, and no earlier one does
 // as much.
-spec fn is_main_cause(
-  cause: Mark,
-  truth: Int,
-  widened: Int,
-  risen: Int,
-  shaded: Int,
-  received: Int,
-) -> Bool {
+spec fn is_main_cause(cause: Mark, truth: Int, stages: Stages<Tenths>) -> Bool {
+  Stages { widened, risen, past_hills, received } = stages
   (width, height, hills, rain) = if received > truth {
-    (widened - truth, risen - widened, shaded - risen, received - shaded)
+    (widened - truth, risen - widened, past_hills - risen, received - past_hills)
   } else {
-    (truth - widened, widened - risen, risen - shaded, shaded - received)
+    (truth - widened, widened - risen, risen - past_hills, past_hills - received)
   }
 
   match cause {
@@ -67,7 +60,7 @@ pub fn wind_mark(spot: Spot, limit: Limit) -> Mark {
   claim (result == :wrapped)
     == (read_gate(spot.gate, limit) is :echo(_, _)
       and spot.gate is some(gate)
-      and gate.true_speed.abs() > limit)
+      and gate.speed.received.abs() > limit)
 
   // An unmarked reading is within 5 m/s of the truth, and doesn't pass a strong wind off as calm.
   claim if result == :trustworthy {
@@ -97,9 +90,7 @@ pub fn wind_mark(spot: Spot, limit: Limit) -> Mark {
       and read_gate(gate, limit) is :echo(_, shown)
       and result != :wrapped
       and (shown - spot.truth.along).abs() >= 50 {
-    is_main_cause(
-      result, spot.truth.along, gate.widened_speed, gate.risen_speed, gate.shaded_speed, shown,
-    )
+    shown == gate.speed.received and is_main_cause(result, spot.truth.along, gate.speed)
   }
 
   claim (result == :unseen) == (read_gate(spot.gate, limit) is :no_echo)
@@ -110,7 +101,7 @@ pub fn wind_mark(spot: Spot, limit: Limit) -> Mark {
   match read_gate(reached, limit) {
     :missing => :blocked
     :no_echo => :unseen
-    :echo(_, shown) => if shown != reached.true_speed {
+    :echo(_, shown) => if shown != reached.speed.received {
       :wrapped
     } else {
       unwrapped_mark(reached, spot.truth)
@@ -119,14 +110,12 @@ pub fn wind_mark(spot: Spot, limit: Limit) -> Mark {
 }
 
 fn unwrapped_mark(gate: Gate, truth: Truth) -> Mark {
-  if (gate.true_speed - truth.along).abs() >= wind_tolerance {
-    return main_cause(
-      truth.along, gate.widened_speed, gate.risen_speed, gate.shaded_speed, gate.true_speed,
-    )
+  if (gate.speed.received - truth.along).abs() >= wind_tolerance {
+    return main_cause(truth.along, gate.speed)
   }
 
   // The reading is right along the beam, but most of the wind may blow across it.
-  shown = gate.true_speed.abs()
+  shown = gate.speed.received.abs()
   if 2 * shown < truth.speed and truth.speed - shown >= wind_tolerance {
     :crosswind
   } else {
@@ -136,21 +125,15 @@ fn unwrapped_mark(gate: Gate, truth: Truth) -> Mark {
 
 // Each step from the truth to the reading adds one cause. This picks the step that goes furthest in
 // the error's direction, and the first of equals.
-fn main_cause(
-  truth: Tenths,
-  widened: Tenths,
-  risen: Tenths,
-  shaded: Tenths,
-  received: Tenths,
-) -> Mark {
+fn main_cause(truth: Tenths, stages: Stages<Tenths>) -> Mark {
   steps: [(Mark, Int); 4] = [
-    (:too_wide, widened - truth),
-    (:too_high, risen - widened),
-    (:partly_blocked, shaded - risen),
-    (:weakened, received - shaded),
+    (:too_wide, stages.widened - truth),
+    (:too_high, stages.risen - stages.widened),
+    (:partly_blocked, stages.past_hills - stages.risen),
+    (:weakened, stages.received - stages.past_hills),
   ]
 
-  direction = (received - truth).sign()
+  direction = (stages.received - truth).sign()
   (cause, _) = steps.max_by(((_, step)) => step * direction) else panic("there are causes")
   cause
 }

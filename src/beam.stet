@@ -23,24 +23,31 @@ pub fn tenths(value: F64) -> Tenths {
 
 pub type Percent = Int where 0 <= it <= 100
 
-// The echo as each of the beam's faults is added in turn, so that an error can be traced to one.
-pub data Echo {
-  widened: Tenths,   // the rain at the ground, blended across the beam's width
-  risen: Tenths,     // the same, at the beam's height
-  shaded: Tenths,    // without the part that hills hide
-  received: Tenths,  // after each line's loss in the rain, out and back
+// An echo or a speed as each of the beam's faults is added in turn, so that an error can be traced
+// to one.
+pub data Stages<T> {
+  widened: T,     // at the ground, blended across the beam's width
+  risen: T,       // the same, at the beam's height
+  past_hills: T,  // from just the lines that no hill hides
+  received: T,    // after each line's loss in the rain, out and back
 }
 
-// Speeds are along the beam, and are positive away from the radar. They have the echo's four
-// stages.
+fn Stages.map<T, R>(self, convert: fn(T) -> R) -> Stages<R> {
+  Stages {
+    widened: convert(@widened),
+    risen: convert(@risen),
+    past_hills: convert(@past_hills),
+    received: convert(@received),
+  }
+}
+
+// A speed is along the beam, and is positive away from the radar. `speed.received` is the true
+// speed along the beam, which a radar with no limit would read.
 pub data Gate {
   hidden: Percent,  // of the beam's power. It's rounded up, so 0 means that none is.
-  echo: Echo,
-  unhidden_echo: Tenths,  // what would be received if none of the beam were hidden
-  widened_speed: Tenths,  // the wind at the ground, blended across the beam's width
-  risen_speed: Tenths,    // the same, at the beam's height
-  shaded_speed: Tenths,   // without the part that hills hide
-  true_speed: Tenths,     // after the losses in the rain, which a radar with no limit would read
+  echo: Stages<Tenths>,
+  speed: Stages<Tenths>,
+  echo_without_hills: Tenths,  // what would be received if none of the beam were hidden
 }
 
 // Where each of a row of lines is, in beam widths from the middle, and its share of the power. The
@@ -137,74 +144,69 @@ pub fn Site.ray(self, weather: Weather, bearing: F64) -> List<Gate> {
 
 data Line { toward: Vector, height_km: F64, share: Int, is_hidden: Bool, loss_db: F64 }
 
-// Sums over one gate's lines. A speed counts by the power of its echo, as it does in a real radar.
+// A sum over some lines. A speed counts by the power of its echo, as it does in a real radar.
+data Sum { power: F64 = 0.0, weighted_speed: F64 = 0.0 }
+
+fn Sum.add(edit self, power: F64, speed: F64) {
+  @power += power
+  @weighted_speed += power * speed
+}
+
+// A gate that's wholly hidden or worn out has no speed, and none is ever shown for it.
+fn Sum.mean_speed(self) -> Tenths {
+  if @power == 0.0 { 0 } else { tenths(@weighted_speed / @power) }
+}
+
+// What one gate's lines add up to.
 data Blend {
-  whole_share: Int = 0,
-  ground_power: F64 = 0.0,
-  ground_speed: F64 = 0.0,
-  whole_power: F64 = 0.0,
-  whole_speed: F64 = 0.0,
-  unhidden_power: F64 = 0.0,
-  clear_share: Int = 0,
-  clear_power: F64 = 0.0,
-  clear_speed: F64 = 0.0,
-  received_power: F64 = 0.0,
-  received_speed: F64 = 0.0,
+  total_share: Int = 0,
+  hidden_share: Int = 0,
+  sums: Stages<Sum> = Stages {
+    widened: Sum {},
+    risen: Sum {},
+    past_hills: Sum {},
+    received: Sum {},
+  },
+  power_without_hills: F64 = 0.0,
 }
 
 fn Blend.add_ground(edit self, column: Column, fan: Fan) {
   power = to_power(column.ground_dbz) * F64(fan.share * upward_share)
-  @ground_power += power
-  @ground_speed += power * column.wind(0.0).dot(fan.toward)
+  @sums.widened.add(power, column.wind(0.0).dot(fan.toward))
 }
 
 fn Blend.add_line(edit self, column: Column, line: Line) {
   power = to_power(column.dbz(line.height_km)) * F64(line.share)
   returned = power * to_power(-line.loss_db)
   speed = column.wind(line.height_km).dot(line.toward)
-  @whole_share += line.share
-  @whole_power += power
-  @whole_speed += power * speed
-  @unhidden_power += returned
-  if line.is_hidden { return }
-
-  @clear_share += line.share
-  @clear_power += power
-  @clear_speed += power * speed
-  @received_power += returned
-  @received_speed += returned * speed
-}
-
-fn Blend.gate(self) -> Gate {
-  require 0 <= @clear_share <= @whole_share and @whole_share > 0
-
-  // Rounding never passes a hidden line off as clear, or moves the halfway point.
-  claim (result.hidden == 0) == (@clear_share == @whole_share)
-  claim (result.hidden > 50) == (2 * @clear_share < @whole_share)
-
-  Gate {
-    hidden: (100 * (@whole_share - @clear_share)).ceil_div(@whole_share),
-    echo: Echo {
-      widened: tenths(@to_dbz(@ground_power)),
-      risen: tenths(@to_dbz(@whole_power)),
-      shaded: tenths(@to_dbz(@clear_power)),
-      received: tenths(@to_dbz(@received_power)),
-    },
-    unhidden_echo: tenths(@to_dbz(@unhidden_power)),
-    widened_speed: mean_speed(@ground_speed, @ground_power),
-    risen_speed: mean_speed(@whole_speed, @whole_power),
-    shaded_speed: mean_speed(@clear_speed, @clear_power),
-    true_speed: mean_speed(@received_speed, @received_power),
+  @total_share += line.share
+  @sums.risen.add(power, speed)
+  @power_without_hills += returned
+  if line.is_hidden {
+    @hidden_share += line.share
+  } else {
+    @sums.past_hills.add(power, speed)
+    @sums.received.add(returned, speed)
   }
 }
 
-// A gate that's wholly hidden or worn out has no speed, and none is ever shown for it.
-fn mean_speed(summed_speed: F64, summed_power: F64) -> Tenths {
-  if summed_power == 0.0 { 0 } else { tenths(summed_speed / summed_power) }
+fn Blend.gate(self) -> Gate {
+  require 0 <= @hidden_share <= @total_share and @total_share > 0
+
+  // Rounding never passes a hidden line off as clear, or moves the halfway point.
+  claim (result.hidden == 0) == (@hidden_share == 0)
+  claim (result.hidden > 50) == (2 * @hidden_share > @total_share)
+
+  Gate {
+    hidden: (100 * @hidden_share).ceil_div(@total_share),
+    echo: @sums.map(sum => @echo_of(sum.power)),
+    speed: @sums.map(sum => sum.mean_speed()),
+    echo_without_hills: @echo_of(@power_without_hills),
+  }
 }
 
-fn Blend.to_dbz(self, summed_power: F64) -> F64 {
-  max(10.0 * (summed_power / F64(@whole_share)).log10(), dry_dbz)
+fn Blend.echo_of(self, summed_power: F64) -> Tenths {
+  tenths(max(10.0 * (summed_power / F64(@total_share)).log10(), dry_dbz))
 }
 
 const nepers_per_db = F64.ln(10.0) / 10.0

@@ -16,14 +16,14 @@ test "near the radar, a clear beam reads the truth" {
   weather = Weather.at_hour(storm, 0.0) else panic("starts at hour 0")
   expect gate.hidden == 0
   expect (gate.echo.received - tenths(weather.column(plane.vector(5.25, 0.0)).ground_dbz)).abs() < 5
-  expect gate.true_speed == 600
-  expect east_ray(ring_storm(5.0, -30.0), usual)[10].true_speed == -600
+  expect gate.speed.received == 600
+  expect east_ray(ring_storm(5.0, -30.0), usual)[10].speed.received == -600
 }
 
 test "a rising beam passes over far rain, and meets weaker wind" {
   gate = east_ray(ring_storm(150.0, 30.0), Radar { ..usual, elevation_deg: 4.0 })[300]
   expect gate.echo.widened > 430 and gate.echo.risen < gate.echo.widened - 200
-  expect gate.widened_speed > 580 and gate.true_speed < 300
+  expect gate.speed.widened > 580 and gate.speed.received < 300
 }
 
 test "a wide beam fills in the eye" {
@@ -97,20 +97,20 @@ test "the loss is twice the sum of the losses on the way out" {
     one_way += 0.5 * rain_loss(wavelength, F64(gate.echo.risen) / 10.0)
   }
 
-  lost = F64(gates[150].echo.shaded - gates[150].echo.received) / 10.0
+  lost = F64(gates[150].echo.past_hills - gates[150].echo.received) / 10.0
   expect lost > 0.5 and lost.is_near(2.0 * one_way, 0.25)
 }
 
 test "a short wave never gets through to the far wall" {
   gates = east_ray(ring_storm(50.0, 0.0), Radar { ..usual, wavelength: :x })
-  expect gates[160].echo.shaded > 430 and gates[160].echo.received < 0
+  expect gates[160].echo.past_hills > 430 and gates[160].echo.received < 0
 }
 
 test "rain that wears out every line leaves no echo" {
   eye = scene.Eye { radius_km: 1.0, wall_width_km: 1000.0, wall_dbz: 70.0 }
   radar = Radar { ..usual, wavelength: :x, elevation_deg: 0.2, beam_width_deg: 0.4 }
   gates = east_ray(Storm { ..ring_storm(0.0, 500.0), eye }, radar)
-  expect gates[10..].all(gate => gate.echo.shaded > 600 and gate.echo.received == -300)
+  expect gates[10..].all(gate => gate.echo.past_hills > 600 and gate.echo.received == -300)
 }
 
 test "a high hill hides the whole beam, and a low one a part" {
@@ -122,30 +122,30 @@ test "a high hill hides the whole beam, and a low one a part" {
   // This one stands 0.3 degrees high, so it hides the lowest three of the nine lines.
   wall = east_ray(ring_storm(80.0, 0.0), usual, [Hill { ..high, height_m: 160.0 }])[100]
   expect wall.hidden == 25
-  expect 12 <= wall.echo.risen - wall.echo.shaded <= 13
+  expect 12 <= wall.echo.risen - wall.echo.past_hills <= 13
 }
 
 test "a tilted beam reads less of a level wind" {
   (elevation_deg, expected) = each((0.0, 300), (20.0, 282), (45.0, 212))
   gates = east_ray(even_wind_storm(), Radar { ..usual, elevation_deg })
-  expect gates.all(gate => gate.true_speed == expected and gate.widened_speed == 300)
+  expect gates.all(gate => gate.speed.received == expected and gate.speed.widened == 300)
 }
 
 test "a hill that hides part of the beam dims the echo, but doesn't slow the wind" {
   (height_m, hidden) = each((160.0, 25), (240.0, 59), (330.0, 88))
   hill = Hill { east_km: 20.0, north_km: 0.0, height_m, radius_km: 3.0 }
   behind = east_ray(even_wind_storm(), usual, [hill])[50..]
-  expect behind.all(gate => gate.hidden == hidden and gate.echo.shaded < gate.echo.risen)
-  expect behind.all(gate => gate.true_speed == 300)
+  expect behind.all(gate => gate.hidden == hidden and gate.echo.past_hills < gate.echo.risen)
+  expect behind.all(gate => gate.speed.received == 300)
 }
 
 test "ice doesn't weaken the beam" {
   // Each gate is 25 m long, so this beam leaves the rain at gate 190, and the wall goes on above.
   steep = Radar { elevation_deg: 45.0, beam_width_deg: 0.1, range_km: 10.0, wavelength: :x }
   gates = east_ray(ring_storm(5.0, 30.0), steep)
-  lost = gates.map(gate => gate.echo.shaded - gate.echo.received)
+  lost = gates.map(gate => gate.echo.past_hills - gate.echo.received)
   expect lost[100] + 100 < lost[189]
-  expect gates[200].echo.shaded > 430
+  expect gates[200].echo.past_hills > 430
 
   // Both echoes were rounded to tenths.
   expect lost[200..].all(later => (later - lost[192]).abs() <= 1)
@@ -159,6 +159,6 @@ test "any radar among any hills makes a whole ray, and only loses echo along the
 ) {
   gates = east_ray(Storm { ..landfall().storm, eye, winds }, any_radar, hills)
   expect gates.size == gate_count
-  expect gates.all(gate => gate.echo.received <= gate.echo.shaded <= gate.echo.risen)
+  expect gates.all(gate => gate.echo.received <= gate.echo.past_hills <= gate.echo.risen)
   expect gates.map(gate => gate.hidden).is_sorted()
 }

@@ -70,7 +70,7 @@ fn entry_at(scan: Scan, place: Point) -> Entry {
   mark = wind_mark(spot, scan.limit)
   Entry {
     shown: read_gate(spot.gate, scan.limit),
-    unwrapped: if mark == :wrapped { spot.gate?.true_speed } else { none },
+    unwrapped: if mark == :wrapped { spot.gate?.speed.received } else { none },
     truth: spot.truth,
     rain: rain_mark(spot),
     wind: mark,

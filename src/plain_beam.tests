@@ -111,26 +111,26 @@ fn compare_ray(site: Site, weather: Weather, bearing_deg: F64) {
     hidden = over_beam(samples, line => if line.is_clear { 0.0 } else { 100.0 })
     expect F64(gate.hidden) == hidden.ceil()
 
-    shaded = dbz_of(over_beam(samples, line => if line.is_clear { line.rain } else { 0.0 }))
+    past_hills = dbz_of(over_beam(samples, line => if line.is_clear { line.rain } else { 0.0 }))
     expect rounds_to(dbz_of(over_beam(samples, line => line.ground_rain)), gate.echo.widened)
     expect rounds_to(dbz_of(over_beam(samples, line => line.rain)), gate.echo.risen)
-    expect rounds_to(shaded, gate.echo.shaded)
+    expect rounds_to(past_hills, gate.echo.past_hills)
 
     received = over_beam(samples, line => if line.is_clear { line.echo } else { 0.0 })
     expect rounds_to(dbz_of(received), gate.echo.received)
-    expect rounds_to(dbz_of(over_beam(samples, line => line.echo)), gate.unhidden_echo)
+    expect rounds_to(dbz_of(over_beam(samples, line => line.echo)), gate.echo_without_hills)
 
     widened = average(samples, line => line.ground_speed, line => line.weight * line.ground_rain)
     risen = average(samples, line => line.speed, line => line.weight * line.rain)
     unweakened = average(clear, line => line.speed, line => line.weight * line.rain)
-    expect rounds_to(widened, gate.widened_speed)
-    expect rounds_to(risen, gate.risen_speed)
-    expect rounds_to(unweakened, gate.shaded_speed)
+    expect rounds_to(widened, gate.speed.widened)
+    expect rounds_to(risen, gate.speed.risen)
+    expect rounds_to(unweakened, gate.speed.past_hills)
 
     // An echo that's too faint for a float to hold has no speed to compare.
     if clear.is_empty() or received > 1e-300 {
       aloft = average(clear, line => line.speed, line => line.weight * line.echo)
-      expect rounds_to(aloft, gate.true_speed)
+      expect rounds_to(aloft, gate.speed.received)
     }
   }
 }

@@ -1,5 +1,5 @@
-import ./beam { Echo, Gate, Site, Tenths }
-import ./samples { landfall, steady_gate }
+import ./beam { Gate, Site, Tenths }
+import ./samples { landfall, stages, steady_gate }
 import ./scan { Spot, Truth }
 import ./weather { Weather }
 import ./scene
@@ -28,15 +28,14 @@ fn scan_with(patches: [Patch]) -> Scan {
 fn spot_of(topic: Topic, dbz: Tenths = 400, speed: Tenths = 200) -> Spot {
   clear = steady_gate(dbz, speed)
   (low, slow) = (dbz - 100, speed - 100)
-  faded = Echo { ..clear.echo, shaded: low, received: low }
   gate = match topic {
-    :rain(:weakened) => Gate { ..clear, echo: Echo { ..clear.echo, received: low } }
-    :rain(:too_high) => Gate { ..clear, echo: Echo { ..faded, risen: low } }
+    :rain(:weakened) => Gate { ..clear, echo: stages(dbz, dbz, dbz, low) }
+    :rain(:too_high) => Gate { ..clear, echo: stages(dbz, low, low, low) }
     :rain(:too_wide) => steady_gate(low, speed)
-    :rain(:partly_blocked) => Gate { ..clear, hidden: 40, echo: faded }
+    :rain(:partly_blocked) => Gate { ..clear, hidden: 40, echo: stages(dbz, dbz, low, low) }
     :rain(:blocked) => Gate { ..clear, hidden: 100 }
     :wind(:wrapped) => steady_gate(dbz, 300)
-    :wind(:too_high) => Gate { ..steady_gate(dbz, slow), widened_speed: speed }
+    :wind(:too_high) => Gate { ..clear, speed: stages(speed, slow, slow, slow) }
     :wind(:too_wide) => steady_gate(dbz, slow)
     :wind(:crosswind) => return Spot {
       gate: steady_gate(dbz, 0),
@@ -83,8 +82,8 @@ test "15 places and a pick for every mark make 26, and the picks run north to so
 }
 
 test "wind that a hill or rain has bent isn't picked for" {
-  shaded_speed: Tenths = each(100, 200)
-  gate = Gate { ..steady_gate(400, 200), shaded_speed, true_speed: 100 }
+  past_hills: Tenths = each(100, 200)
+  gate = Gate { ..steady_gate(400, 200), speed: stages(200, 200, past_hills, 100) }
   expect picks([Patch { x: 100, y: 100, spot: Spot { ..spot_of(:both_trusted), gate } }]) == []
 }
 

@@ -20,19 +20,19 @@ pub type Reading = missing | no_echo | echo(dbz: Tenths, speed: Tenths)
 pub fn read_gate(gate: Gate?, limit: Limit) -> Reading {
   claim (result is :missing) == (gate is not some(seen) or is_blocked(seen))
   claim if gate is some(seen) and result is :echo(dbz, speed) {
-    dbz == seen.echo.received and dbz >= 100 and speed == wrap(seen.true_speed, limit)
+    dbz == seen.echo.received and dbz >= 100 and speed == wrap(seen.speed.received, limit)
   }
 
   // The radar only reports dry weather where nothing came back, and no hill can be the reason.
   claim (result is :no_echo)
     == (gate is some(seen)
       and seen.echo.received < 100
-      and (seen.hidden == 0 or (seen.hidden <= 50 and seen.unhidden_echo < 100)))
+      and (seen.hidden == 0 or (seen.hidden <= 50 and seen.echo_without_hills < 100)))
 
   reached = gate else return :missing
   if is_blocked(reached) { return :missing }
   if reached.echo.received < weakest_echo { return :no_echo }
-  :echo(reached.echo.received, wrap(reached.true_speed, limit))
+  :echo(reached.echo.received, wrap(reached.speed.received, limit))
 }
 
 // A beam that's up to half hidden is only blocked if the hills are why it has no echo.
@@ -40,10 +40,11 @@ pub fn is_blocked(gate: Gate) -> Bool {
   claim if gate.hidden > 50 { result }
   claim if gate.hidden == 0 { not result }
   claim if 0 < gate.hidden <= 50 {
-    result == (gate.echo.received < 100 and gate.unhidden_echo >= 100)
+    result == (gate.echo.received < 100 and gate.echo_without_hills >= 100)
   }
 
-  gate.hidden > 50 or (gate.hidden > 0 and gate.echo.received < weakest_echo <= gate.unhidden_echo)
+  gate.hidden > 50
+    or (gate.hidden > 0 and gate.echo.received < weakest_echo <= gate.echo_without_hills)
 }
 
 // A speed past one end of the radar's scale comes back in at the other.

@@ -21,6 +21,6 @@ test "a partly hidden beam shows its echo, and its silence is missing if a hill 
   for hidden in [1, 50] {
     silent = Gate { ..steady_gate(99, 0), hidden }
     expect read_gate(silent, 260) == :no_echo
-    expect read_gate(Gate { ..silent, unhidden_echo: 100 }, 260) == :missing
+    expect read_gate(Gate { ..silent, echo_without_hills: 100 }, 260) == :missing
   }
 }

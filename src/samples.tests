@@ -1,5 +1,5 @@
 // Scenes and gates that several modules' tests share.
-import ./beam { Echo, Gate, Site, Tenths }
+import ./beam { Gate, Site, Stages, Tenths }
 import ./coast { Coast }
 import ./scan { Scan }
 import ./weather { Weather }
@@ -36,17 +36,20 @@ pub fn coast_through(points: [(F64, F64)], radar: Radar) -> Coast {
   Coast.of(given, radar) else panic("it has points")
 }
 
-// A gate that none of the beam's faults has touched.
+pub fn stages(
+  widened: Tenths,
+  risen: Tenths,
+  past_hills: Tenths,
+  received: Tenths,
+) -> Stages<Tenths> {
+  Stages { widened, risen, past_hills, received }
+}
+
+// An echo or a speed that none of the beam's faults has touched.
+pub fn steady(value: Tenths) -> Stages<Tenths> { stages(value, value, value, value) }
+
 pub fn steady_gate(dbz: Tenths, speed: Tenths) -> Gate {
-  Gate {
-    hidden: 0,
-    echo: Echo { widened: dbz, risen: dbz, shaded: dbz, received: dbz },
-    unhidden_echo: dbz,
-    widened_speed: speed,
-    risen_speed: speed,
-    shaded_speed: speed,
-    true_speed: speed,
-  }
+  Gate { hidden: 0, echo: steady(dbz), speed: steady(speed), echo_without_hills: dbz }
 }
 
 // Rain everywhere near the origin, in a wind that's 30 m/s toward the east and 40 toward the north

@@ -16,7 +16,7 @@ test "the map is north up around the radar, wherever that stands" {
     wall = scan.spot(x, 180)
     gate = wall.gate else panic("in range")
     expect wall.truth.dbz > 430 and (gate.echo.risen - wall.truth.dbz).abs() < 10
-    expect wall.truth.along * sign > 500 and (gate.true_speed - wall.truth.along).abs() < 10
+    expect wall.truth.along * sign > 500 and (gate.speed.received - wall.truth.along).abs() < 10
   }
 
   expect scan.spot(330, 300).gate?.hidden == 0
@@ -48,7 +48,7 @@ test "each pixel shows the gate that its center is in" {
 
       // A gate is 3/4 of a pixel long, and a ray is half a degree wide.
       pixels_out = (F64(gate.echo.received) + 0.5) * 0.75
-      degrees = (F64(gate.true_speed) + 0.5) * 0.5
+      degrees = (F64(gate.speed.received) + 0.5) * 0.5
       expect pixels_out.is_near(east.hypot(north), 0.375001)
       expect degrees.is_near((450.0 - north.atan2(east).to_degrees()).floor_mod(360.0), 0.250001)
     }

@@ -131,8 +131,8 @@ pub spec fn View.is_right(self, swatch: Swatch, scan: Scan, x: Pixel, y: Pixel) 
       some(gate) if is_blocked(gate) => swatch == :missing
       some(gate) if gate.echo.received < 100 => swatch == :no_echo
       some(gate) if self == :rain => is_rain_color(swatch, gate.echo.received)
-      some(gate) if self == :wind => is_wind_color(swatch, wrap(gate.true_speed, limit), limit)
-      some(gate) => is_wind_color(swatch, gate.true_speed, limit)
+      some(gate) if self == :wind => is_wind_color(swatch, wrap(gate.speed.received, limit), limit)
+      some(gate) => is_wind_color(swatch, gate.speed.received, limit)
     }
   }
 }
@@ -224,7 +224,7 @@ fn unwrapped_wind(spot: Spot, limit: Limit) -> Swatch {
   match read_gate(gate, limit) {
     :missing => :missing
     :no_echo => :no_echo
-    :echo(_, _) => WindScale { limit }.swatch(gate.true_speed)
+    :echo(_, _) => WindScale { limit }.swatch(gate.speed.received)
   }
 }
 
