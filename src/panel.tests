@@ -27,7 +27,7 @@ test "the examples show every kind of illusion" {
     + draw_answer(scan_of(pinhole()), [], none).pixels
   for mark in Mark.all {
     // A box in a legend is 540 pixels.
-    boxes = 2 * [View.rain_marks, View.wind_marks].count(view => view.legend().has(:mark(mark)))
+    boxes = 2 * [View.rain_marks, View.wind_marks].count(view => view.map_legend().has(:mark(mark)))
     expect pixels.count(pixel => pixel == :mark(mark)) > 540 * boxes + 200
   }
 }

@@ -70,12 +70,11 @@ fn marks(own: [Mark]) -> List<Swatch> {
   own.map(mark => Swatch.mark(mark)) + [:mark(:blocked), :mark(:out_of_range), :mark(:trustworthy)]
 }
 
-// From top to bottom.
-pub fn View.legend(self) -> List<Swatch> {
-  claim result.has(:guide) and result.has(:ink) and result.has(:paper)
+// The swatches that this view can give a spot, from the top of its legend down.
+pub fn View.map_legend(self) -> List<Swatch> {
   claim not result.has(:coast) and not result.has(:missing_coast)
 
-  own = match self {
+  match self {
     :rain => rain_levels() + [:no_echo, :missing]
     :wind => wind_levels(6) + [:no_echo, :missing]
     :rain_marks => marks(rain_marks)
@@ -85,35 +84,26 @@ pub fn View.legend(self) -> List<Swatch> {
     :layout => height_shades() + [:hill, :track, :missing]
     :ground_wind => speed_shades()
   }
-
-  own + [:guide, :ink, :paper]
 }
 
-// A coast's entries come before the three that every page has.
+// The whole legend, from top to bottom.
 pub fn View.page_legend(self, has_pins: Bool, has_coast: Bool) -> List<Swatch> {
-  claim if not has_pins and not has_coast { result == @legend() }
-  claim every swatch in @legend() { result.has(swatch) }
-  claim if has_pins and @legend().has(:missing) {
+  claim if not has_pins and not has_coast { result == @map_legend() + [:guide, :ink, :paper] }
+  claim result.has(:guide) and result.has(:ink) and result.has(:paper)
+  claim every swatch in @map_legend() { result.has(swatch) }
+  claim if has_pins and @map_legend().has(:missing) {
     result.has(:missing_stroke) and result.has(:missing_halo)
   }
 
   claim result.has(:coast) == has_coast
-  claim result.has(:missing_coast) == (has_coast and @legend().has(:missing))
+  claim result.has(:missing_coast) == (has_coast and @map_legend().has(:missing))
 
-  var entries = @legend()
-
-  // On a page with pins, their grays for missing data follow that entry.
-  if has_pins and entries.find(:missing) is some(at) {
-    entries.insert(at + 1, :missing_stroke)
-    entries.insert(at + 2, :missing_halo)
-  }
-
-  if has_coast {
-    if @legend().has(:missing) { entries.insert(entries.size - 3, :missing_coast) }
-    entries.insert(entries.size - 3, :coast)
-  }
-
-  entries
+  var entries = @map_legend()
+  has_missing = entries.has(:missing)
+  if has_pins and has_missing { entries += [:missing_stroke, :missing_halo] }
+  if has_coast and has_missing { entries.push(:missing_coast) }
+  if has_coast { entries.push(:coast) }
+  entries + [:guide, :ink, :paper]
 }
 
 // Whether a swatch says what this view's title promises about a pixel's spot.
@@ -138,17 +128,15 @@ pub spec fn View.is_right(self, swatch: Swatch, scan: Scan, x: Pixel, y: Pixel) 
 }
 
 pub fn View.swatch(self, scan: Scan, x: Pixel, y: Pixel) -> Swatch {
-  claim @legend().has(result)
+  claim @map_legend().has(result)
   claim @is_right(result, scan, x, y)
 
   spot = scan.spot(x, y)
   match self {
-    :rain => rain_display(spot, scan.limit)
-    :wind => wind_display(spot, scan.limit)
+    :rain | :wind | :unwrapped => @reading_swatch(spot, scan.limit)
     :rain_marks => :mark(rain_mark(spot))
     :wind_marks => :mark(wind_mark(spot, scan.limit))
     :true_rain => rain_swatch(spot.truth.dbz)
-    :unwrapped => unwrapped_wind(spot, scan.limit)
     :layout => layout.swatch_at(scan, x, y)
     :ground_wind => speed_swatch(spot.truth.speed)
   }
@@ -196,34 +184,18 @@ pub proof fn wind_marks_match_the_maps(scan: Scan, x: Pixel, y: Pixel) {
   }
 }
 
-fn rain_display(spot: Spot, limit: Limit) -> Swatch {
-  claim View.rain.legend().has(result)
+// The three maps of what the radar reads differ only in how they color an echo.
+fn View.reading_swatch(self, spot: Spot, limit: Limit) -> Swatch {
+  require self is :rain | :wind | :unwrapped
 
-  match read_gate(spot.gate, limit) {
-    :missing => :missing
-    :no_echo => :no_echo
-    :echo(dbz, _) => rain_swatch(dbz)
-  }
-}
-
-fn wind_display(spot: Spot, limit: Limit) -> Swatch {
-  claim View.wind.legend().has(result)
-
-  match read_gate(spot.gate, limit) {
-    :missing => :missing
-    :no_echo => :no_echo
-    :echo(_, speed) => WindScale { limit }.swatch(speed)
-  }
-}
-
-// The wind display of a radar with no limit.
-fn unwrapped_wind(spot: Spot, limit: Limit) -> Swatch {
-  claim View.unwrapped.legend().has(result)
+  claim @map_legend().has(result)
 
   gate = spot.gate else return :missing
   match read_gate(gate, limit) {
     :missing => :missing
     :no_echo => :no_echo
+    :echo(dbz, _) if self == :rain => rain_swatch(dbz)
+    :echo(_, shown) if self == :wind => WindScale { limit }.swatch(shown)
     :echo(_, _) => WindScale { limit }.swatch(gate.speed.received)
   }
 }

@@ -2,7 +2,8 @@ import ./beam { tenths }
 
 // The map's own entries, without the three that every page has.
 fn labels_of(view: View) -> Text {
-  labels = view.legend().map(swatch => view.label(swatch, WindScale { limit: 260 }))
+  legend = view.page_legend(has_pins: false, has_coast: false)
+  labels = legend.map(swatch => view.label(swatch, WindScale { limit: 260 }))
   expect labels.last_items(3) == ["radar and rings", "lettering", "page"]
   labels[..labels.size - 3].join("; ")
 }
@@ -40,10 +41,10 @@ test "the wind's marks have the hills and the rain after the beam's width" {
 
 test "pins add two entries to a legend that has missing data, and none to any other" {
   view = each(View.all)
-  added = view.page_legend(has_pins: true, has_coast: false)
-    .filter(swatch => not view.legend().has(swatch))
+  plain = view.page_legend(has_pins: false, has_coast: false)
+  added = view.page_legend(has_pins: true, has_coast: false).filter(swatch => not plain.has(swatch))
   expect added.map(swatch => view.label(swatch, WindScale { limit: 260 })).join("; ")
-    == if view.legend().has(:missing) { "missing data, pin; missing data, halo" } else { "" }
+    == if plain.has(:missing) { "missing data, pin; missing data, halo" } else { "" }
 }
 
 test "a coast adds its own entry to a legend, and one more if that has missing data" {
@@ -52,6 +53,12 @@ test "a coast adds its own entry to a legend, and one more if that has missing d
   added = view.page_legend(has_pins, has_coast: true).filter(swatch => not plain.has(swatch))
   expect added.map(swatch => view.label(swatch, WindScale { limit: 260 })).join("; ")
     == if plain.has(:missing) { "missing data, coast; coast" } else { "coast" }
+}
+
+test "the pins' entries follow missing data, and the coast's come before the page's own three" {
+  view = each(View.rain, View.wind, View.unwrapped, View.layout)
+  expect view.page_legend(has_pins: true, has_coast: true).last_items(8)
+    == [:missing, :missing_stroke, :missing_halo, :missing_coast, :coast, :guide, :ink, :paper]
 }
 
 test "each mark has the name that the README explains" {
