@@ -67,8 +67,18 @@ const height_colors: [u32; 10] = [
   0xbedcf0,
 ]
 
-// A pin and the coast have their own grays for where they lie over missing data, so that they hide
-// none.
+// What's drawn on top of a map. Each has its own gray for where it lies over missing data, so that
+// it hides none.
+pub table Overlay | usual: Swatch | gray: Swatch {
+  pin_stroke      | :ink          | :missing_stroke
+  pin_halo        | :paper        | :missing_halo
+  coast           | :coast        | :missing_coast
+}
+
+pub fn Overlay.over(self, under: Swatch) -> Swatch {
+  if under == :missing { @gray } else { @usual }
+}
+
 pub spec fn Swatch.says_missing(self) -> Bool {
   self is :missing | :missing_stroke | :missing_halo | :missing_coast
 }

@@ -2,7 +2,7 @@
 import ./answer { rain_mark, wind_mark }
 import ./coast { Coast }
 import ./frame { map_left, map_top, page_height, page_width, ring_step }
-import ./palette { Mark, Swatch }
+import ./palette { Mark, Overlay, Swatch }
 import ./picture { Picture }
 import ./pin
 import ./places { Places }
@@ -137,9 +137,7 @@ spec fn shows(pixel: Swatch, mark: Mark) -> Bool {
 
 fn map_swatch(view: View, scan: Scan, coast: Coast?, x: Pixel, y: Pixel) -> Swatch {
   swatch = view.swatch(scan, x, y)
-  if coast is some(shore) and shore.covers(x, y) {
-    return if swatch == :missing { :missing_coast } else { :coast }
-  }
+  if coast is some(shore) and shore.covers(x, y) { return Overlay.coast.over(swatch) }
 
   // A guide never covers missing data, or the mark of a misleading area.
   is_warning = swatch == :missing or (swatch is :mark(mark) and mark != :trustworthy)

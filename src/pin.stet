@@ -1,7 +1,7 @@
 // A place's pin: a small ring, with its letter to the right. Both are dark with a light halo, so
 // one or the other stands out on any color.
 import ./font
-import ./palette { Swatch }
+import ./palette { Overlay, Swatch }
 import ./places { Places, Point, letter }
 
 // The window is the inside of the ring, where the map shows through.
@@ -10,8 +10,8 @@ pub type Part = window | stroke | halo
 pub fn Part.over(self, under: Swatch) -> Swatch {
   match self {
     :window => under
-    :stroke => if under == :missing { :missing_stroke } else { :ink }
-    :halo => if under == :missing { :missing_halo } else { :paper }
+    :stroke => Overlay.pin_stroke.over(under)
+    :halo => Overlay.pin_halo.over(under)
   }
 }
 
