@@ -65,7 +65,7 @@ fn lesson_of(subject: Scene, given: Places, hour: Hour, format: Format, is_quiz:
   }
 }
 
-fn main() -> u8 {
+pub fn main() -> u8 {
   // No key is printed for pictures that weren't saved.
   claim before io.write_stdout(_) { save returned _ }
   claim never uses Stdout except [io.write_stdout, cli.read, cli.report]

@@ -4,11 +4,8 @@ import server/scenarios {
   CommandResult, read_file, read_file_bytes, run_command, set_disk_fault, write_file,
 }
 import ./answer
+import ./runs/helpers { expect_scene_refused, with_coast, with_field, with_places, with_scene }
 import ./samples { landfall_source, pinhole_source, scan_of }
-
-fn with_scene(source: Str, commands: fn()) {
-  scenarios.run(main, autostart: false, files: [("scene.json", source)], commands)
-}
 
 test "the pictures are saved in a new folder, as SVG unless PPM is asked for" with scenarios {
   (option, extension, start) = each(("", "svg", "<svg "), (" --format ppm", "ppm", "P6\n"))
@@ -92,27 +89,13 @@ const drizzle_source: Str = `
   }
   `
 
-// Adds a list of points, each as its km east and north, to a scene.
-fn with_points(source: Str, name: Str, points: [(F64, F64)]) -> Text {
-  listed = points.map(((east, north)) => "\{\"east_km\": {east}, \"north_km\": {north}}")
-  source.replace(`"radar"`, "\"{name}\": [{listed.join(", ")}], \"radar\"")
-}
-
-fn with_places(source: Str, given: [(F64, F64)]) -> Text { with_points(source, "places", given) }
-
-fn with_coast(source: Str, shore: [(F64, F64)]) -> Text { with_points(source, "coast", shore) }
-
 test "a place that's too close or off the map is named, and nothing is saved" with scenarios {
   (second, fault) = each(
     ((26.95, -3.05), "places A and B must be at least 20 pixels apart"),
     ((40.0, -5.0), "place B is off the map"),
   )
 
-  with_scene(with_places(drizzle_source, [(25.05, -4.95), second]), () => {
-    expect run_command("scene.json --out lesson")
-      == CommandResult { exit_code: 1, stderr: "storm-radar: scene.json: {fault}\n" }
-    for name in ["rain", "wind", "answer"] { expect read_file("lesson/{name}.svg") is none }
-  })
+  expect_scene_refused(with_places(drizzle_source, [(25.05, -4.95), second]), fault)
 }
 
 test "the key has three lines for each place, blocked and out of range too" with scenarios {
@@ -262,14 +245,8 @@ test "a quiz on a dry map has one pick, as far north and west as it can be" with
 test "a coast of one point or of 201 is refused, and nothing is saved" with scenarios {
   one: List<(F64, F64)> = [(20.0, 0.0)]
   shore = each(one, List.filled_by(201, at => (F64(at - 50) / 5.0, 5.0)))
-  with_scene(with_places(with_coast(drizzle_source, shore), [(25.05, -4.95)]), () => {
-    expect run_command("scene.json --out lesson") == CommandResult {
-      exit_code: 1,
-      stderr: "storm-radar: scene.json: \"coast\": must have 2 to 200 points, or none\n",
-    }
-
-    for name in ["rain", "wind", "answer"] { expect read_file("lesson/{name}.svg") is none }
-  })
+  source = with_places(with_coast(drizzle_source, shore), [(25.05, -4.95)])
+  expect_scene_refused(source, `"coast": must have 2 to 200 points, or none`)
 }
 
 test "with a coast, each place's first line ends with its distance from it" with scenarios {
@@ -435,15 +412,10 @@ const far_wall_source: Str = `
   }
   `
 
-fn with_hill(source: Str, east: F64, north: F64, height_m: F64, radius_km: F64) -> Text {
-  size = "\"height_m\": {height_m}, \"radius_km\": {radius_km}"
-  hill = "\{\"east_km\": {east}, \"north_km\": {north}, {size}}"
-  source.replace(`"radar"`, "\"hills\": [{hill}], \"radar\"")
-}
-
 test "the beam's top reads a far eyewall, whether or not a hill hides its bottom" with scenarios {
   source = with_places(far_wall_source, [(0.0, 252.0)])
-  with_scene(each(source, with_hill(source, 0.0, 10.0, height_m: 110.0, radius_km: 5.0)), () => {
+  hills = `[{"east_km": 0, "north_km": 10, "height_m": 110, "radius_km": 5}]`
+  with_scene(each(source, with_field(source, "hills", hills)), () => {
     expect run_command("scene.json --out lesson") == CommandResult {
       stdout: """
         Hour 0, X band, 1 deg beam at 0.5 deg, wind limit 26 m/s
@@ -486,17 +458,9 @@ test "an eyewall weakens only the side of the beam that crosses it" with scenari
   })
 }
 
-// The landfall example's storm, with another radar and other hills.
-fn landfall_with(radar: Str, hills: Str) -> Text {
-  (storm, _) = landfall_source.cut_text(`"radar"`)
-  "{storm}\"radar\": {radar}, \"hills\": [{hills}]}"
-}
-
 fn grazed_source() -> Text {
-  landfall_with(
-    radar: `{"wavelength": "x", "range_km": 300}`,
-    hills: `{"east_km": 8, "north_km": -6, "height_m": 45, "radius_km": 3}`,
-  )
+  source = with_field(landfall_source, "radar", `{"wavelength": "x", "range_km": 300}`)
+  with_field(source, "hills", `[{"east_km": 8, "north_km": -6, "height_m": 45, "radius_km": 3}]`)
 }
 
 test "a hill that grazes a worn-out beam isn't blamed for its silence" with scenarios {
@@ -519,14 +483,15 @@ test "a hill that grazes the beam blocks fewer than 100 pixels" {
 }
 
 test "a low hill casts no shadow on dry weather, and a high one hides the rain" with scenarios {
-  source = landfall_with(
-    radar: `{"elevation_deg": 0.3, "beam_width_deg": 1.6, "range_km": 300}`,
-    hills: `
+  radar = `{"elevation_deg": 0.3, "beam_width_deg": 1.6, "range_km": 300}`
+  hills = `
+    [
       {"east_km": 20, "north_km": 0, "height_m": 5, "radius_km": 5},
       {"east_km": -8, "north_km": -46, "height_m": 900, "radius_km": 12}
-      `,
-  )
+    ]
+    `
 
+  source = with_field(with_field(landfall_source, "radar", radar), "hills", hills)
   with_scene(with_places(source, [(280.5, 40.5), (-0.5, -211.5)]), () => {
     expect run_command("scene.json --out lesson") == CommandResult {
       stdout: """
@@ -601,10 +566,6 @@ test "a track at exactly 200 km an hour is scanned" with scenarios {
 }
 
 test "a track at 200.1 km an hour is refused, and nothing is saved" with scenarios {
-  with_scene(fast_source.replace(`"east_km": 20,`, `"east_km": 20.01,`), () => {
-    fault = `"storm.track": the storm can't move faster than 200 km an hour`
-    expect run_command("scene.json --out lesson")
-      == CommandResult { exit_code: 1, stderr: "storm-radar: scene.json: {fault}\n" }
-    for name in ["rain", "wind", "answer"] { expect read_file("lesson/{name}.svg") is none }
-  })
+  source = fast_source.replace(`"east_km": 20,`, `"east_km": 20.01,`)
+  expect_scene_refused(source, `"storm.track": the storm can't move faster than 200 km an hour`)
 }
