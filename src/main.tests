@@ -4,7 +4,9 @@ import server/scenarios {
   CommandResult, read_file, read_file_bytes, run_command, set_disk_fault, write_file,
 }
 import ./answer
-import ./runs/helpers { expect_scene_refused, with_coast, with_field, with_places, with_scene }
+import ./runs/helpers {
+  expect_key, expect_scene_refused, with_coast, with_field, with_places, with_scene,
+}
 import ./samples { landfall_source, pinhole_source, scan_of }
 
 test "the pictures are saved in a new folder, as SVG unless PPM is asked for" with scenarios {
@@ -108,56 +110,52 @@ test "the key has three lines for each place, blocked and out of range too" with
     (100.5, 0.5),
   ]
 
-  with_scene(with_places(landfall_source, given), () => {
-    expect run_command("scene.json --out lesson --format ppm") == CommandResult {
-      stdout: """
-        Hour 0, C band, 1.6 deg beam at 0.9 deg, wind limit 26 m/s
-        A: 77.50 km east, 48.50 km south, beam 2.0 km up
-          rain 44.2, ground 49.4: weakened by rain
-          wind 2.8 toward, ground 3.8 toward of 57.7: crosswind, reads low
-        B: 70.50 km east, 75.50 km south, beam 2.3 km up
-          rain 37.8, ground 49.2: weakened by rain
-          wind 10.1 toward, unwrapped 41.9 away, ground 46.2 away of 47.9: wrapped
-        C: 95.50 km east, 69.50 km south, beam 2.7 km up
-          rain no echo, ground under 10: can be trusted
-          wind no echo, ground 6.2 toward of 6.3: no echo, wind unseen
-        D: 20.50 km west, 126.50 km south, beam 3.0 km up
-          rain missing data, ground 46.1: blocked by a hill
-          wind missing data, ground 13.7 away of 22.4: blocked by a hill
-        E: 299.50 km west, 299.50 km north
-          rain missing data, ground under 10: out of range
-          wind missing data, ground 0.3 toward of 13.5: out of range
-        F: 100.50 km east, 0.50 km north, beam 2.2 km up
-          rain 25.5, ground 26.6: can be trusted
-          wind 15.1 away, unwrapped 36.9 toward, ground 39.4 toward of 40.0: wrapped
+  key = """
+    Hour 0, C band, 1.6 deg beam at 0.9 deg, wind limit 26 m/s
+    A: 77.50 km east, 48.50 km south, beam 2.0 km up
+      rain 44.2, ground 49.4: weakened by rain
+      wind 2.8 toward, ground 3.8 toward of 57.7: crosswind, reads low
+    B: 70.50 km east, 75.50 km south, beam 2.3 km up
+      rain 37.8, ground 49.2: weakened by rain
+      wind 10.1 toward, unwrapped 41.9 away, ground 46.2 away of 47.9: wrapped
+    C: 95.50 km east, 69.50 km south, beam 2.7 km up
+      rain no echo, ground under 10: can be trusted
+      wind no echo, ground 6.2 toward of 6.3: no echo, wind unseen
+    D: 20.50 km west, 126.50 km south, beam 3.0 km up
+      rain missing data, ground 46.1: blocked by a hill
+      wind missing data, ground 13.7 away of 22.4: blocked by a hill
+    E: 299.50 km west, 299.50 km north
+      rain missing data, ground under 10: out of range
+      wind missing data, ground 0.3 toward of 13.5: out of range
+    F: 100.50 km east, 0.50 km north, beam 2.2 km up
+      rain 25.5, ground 26.6: can be trusted
+      wind 15.1 away, unwrapped 36.9 toward, ground 39.4 toward of 40.0: wrapped
 
-        """,
-    }
-  })
+    """
+
+  expect_key(with_places(landfall_source, given), key, options: "--format ppm")
 }
 
 test "the key measures from the radar, and a wind at the limit isn't unwrapped" with scenarios {
   given = [(25.05, -4.95), (27.05, -4.95), (10.05, 20.05), (-4.95, -4.95)]
-  with_scene(with_places(drizzle_source, given), () => {
-    expect run_command("scene.json --out lesson") == CommandResult {
-      stdout: """
-        Hour 0, S band, 1 deg beam at 0 deg, wind limit 20 m/s
-        A: 15.05 km east, 0.05 km north, beam 0.0 km up
-          rain 36.0, ground 36.1: can be trusted
-          wind 20.0 away, ground 20.0 away of 20.0: can be trusted
-        B: 17.05 km east, 0.05 km north, beam 0.0 km up
-          rain 36.2, ground 36.3: can be trusted
-          wind 20.0 away, ground 20.0 away of 20.0: can be trusted
-        C: 0.05 km east, 25.05 km north, beam 0.1 km up
-          rain 35.5, ground 35.7: can be trusted
-          wind 0.1 away, ground 0.0 of 20.0: crosswind, reads low
-        D: 14.95 km west, 0.05 km north, beam 0.0 km up
-          rain 31.2, ground 31.2: can be trusted
-          wind 20.0 toward, ground 20.0 toward of 20.0: can be trusted
+  key = """
+    Hour 0, S band, 1 deg beam at 0 deg, wind limit 20 m/s
+    A: 15.05 km east, 0.05 km north, beam 0.0 km up
+      rain 36.0, ground 36.1: can be trusted
+      wind 20.0 away, ground 20.0 away of 20.0: can be trusted
+    B: 17.05 km east, 0.05 km north, beam 0.0 km up
+      rain 36.2, ground 36.3: can be trusted
+      wind 20.0 away, ground 20.0 away of 20.0: can be trusted
+    C: 0.05 km east, 25.05 km north, beam 0.1 km up
+      rain 35.5, ground 35.7: can be trusted
+      wind 0.1 away, ground 0.0 of 20.0: crosswind, reads low
+    D: 14.95 km west, 0.05 km north, beam 0.0 km up
+      rain 31.2, ground 31.2: can be trusted
+      wind 20.0 toward, ground 20.0 toward of 20.0: can be trusted
 
-        """,
-    }
-  })
+    """
+
+  expect_key(with_places(drizzle_source, given), key)
 }
 
 test "a run that can't save its pictures prints no key" with scenarios {
@@ -168,78 +166,76 @@ test "a run that can't save its pictures prints no key" with scenarios {
 }
 
 test "a quiz picks its own places" with scenarios {
-  with_scene(landfall_source, () => {
-    expect run_command("scene.json --out lesson --hour 3 --quiz") == CommandResult {
-      stdout: """
-        Hour 3, C band, 1.6 deg beam at 0.9 deg, wind limit 26 m/s
-        A: 93.50 km east, 199.50 km north, beam 6.3 km up
-          rain 41.0, ground 48.1: beam too high
-          wind 8.1 toward, ground 10.8 toward of 23.4: crosswind, reads low
-        B: 98.50 km west, 43.50 km north, beam 2.4 km up
-          rain missing data, ground 45.1: blocked by a hill
-          wind missing data, ground 0.6 toward of 22.2: blocked by a hill
-        C: 69.50 km east, 22.50 km south, beam 1.5 km up
-          rain 25.5, ground 51.3: weakened by rain
-          wind 7.6 toward, unwrapped 59.6 toward, ground 61.7 toward of 61.9: wrapped
-        D: 89.50 km east, 31.50 km south, beam 2.1 km up
-          rain no echo, ground 35.0: weakened by rain
-          wind no echo, ground 44.6 toward of 52.2: no echo, wind unseen
-        E: 17.50 km east, 75.50 km south, beam 1.6 km up
-          rain 29.5, ground 31.8: can be trusted
-          wind 24.1 away, ground 25.2 away of 40.7: can be trusted
-        F: 17.50 km west, 174.50 km south, beam 4.6 km up
-          rain 37.6, ground 45.0: partly blocked
-          wind 1.5 toward, ground 1.3 toward of 20.9: crosswind, reads low
+  key = """
+    Hour 3, C band, 1.6 deg beam at 0.9 deg, wind limit 26 m/s
+    A: 93.50 km east, 199.50 km north, beam 6.3 km up
+      rain 41.0, ground 48.1: beam too high
+      wind 8.1 toward, ground 10.8 toward of 23.4: crosswind, reads low
+    B: 98.50 km west, 43.50 km north, beam 2.4 km up
+      rain missing data, ground 45.1: blocked by a hill
+      wind missing data, ground 0.6 toward of 22.2: blocked by a hill
+    C: 69.50 km east, 22.50 km south, beam 1.5 km up
+      rain 25.5, ground 51.3: weakened by rain
+      wind 7.6 toward, unwrapped 59.6 toward, ground 61.7 toward of 61.9: wrapped
+    D: 89.50 km east, 31.50 km south, beam 2.1 km up
+      rain no echo, ground 35.0: weakened by rain
+      wind no echo, ground 44.6 toward of 52.2: no echo, wind unseen
+    E: 17.50 km east, 75.50 km south, beam 1.6 km up
+      rain 29.5, ground 31.8: can be trusted
+      wind 24.1 away, ground 25.2 away of 40.7: can be trusted
+    F: 17.50 km west, 174.50 km south, beam 4.6 km up
+      rain 37.6, ground 45.0: partly blocked
+      wind 1.5 toward, ground 1.3 toward of 20.9: crosswind, reads low
 
-        """,
-    }
-  })
+    """
+
+  expect_key(landfall_source, key, options: "--hour 3 --quiz")
 }
 
 test "a quiz letters its picks after the given places" with scenarios {
-  with_scene(with_places(pinhole_source, [(-60.3, 120.3)]), () => {
-    expect run_command("scene.json --out lesson --quiz") == CommandResult {
-      stdout: """
-        Hour 0, S band, 4 deg beam at 1.5 deg, wind limit 32 m/s
-        A: 60.33 km west, 120.33 km north, beam 4.6 km up
-          rain no echo, ground under 10: can be trusted
-          wind no echo, ground 1.0 away of 3.2: no echo, wind unseen
-        B: 33.67 km east, 171.00 km north, beam 6.4 km up
-          rain 42.7, ground 50.1: beam too high
-          wind 15.1 toward, ground 18.1 toward of 19.2: can be trusted
-        C: 61.00 km west, 137.00 km north, beam 5.3 km up
-          rain 36.7, ground 39.9: can be trusted
-          wind 28.1 toward, ground 37.6 toward of 57.7: beam too high
-        D: 74.33 km west, 125.00 km north, beam 5.1 km up
-          rain 43.3, ground 46.3: can be trusted
-          wind 13.2 away, ground 21.2 away of 61.8: beam too wide
-        E: 47.00 km west, 120.33 km north, beam 4.4 km up
-          rain 45.3, ground 48.3: can be trusted
-          wind 20.1 away, unwrapped 43.9 toward, ground 52.1 toward of 67.8: wrapped
-        F: 53.00 km west, 107.00 km north, beam 4.0 km up
-          rain 43.9, ground 46.8: can be trusted
-          wind 16.7 away, ground 19.5 away of 62.9: crosswind, reads low
-        G: 59.00 km west, 93.67 km north, beam 3.7 km up
-          rain 26.7, ground 28.4: can be trusted
-          wind 29.8 away, ground 34.0 away of 44.4: can be trusted
+  key = """
+    Hour 0, S band, 4 deg beam at 1.5 deg, wind limit 32 m/s
+    A: 60.33 km west, 120.33 km north, beam 4.6 km up
+      rain no echo, ground under 10: can be trusted
+      wind no echo, ground 1.0 away of 3.2: no echo, wind unseen
+    B: 33.67 km east, 171.00 km north, beam 6.4 km up
+      rain 42.7, ground 50.1: beam too high
+      wind 15.1 toward, ground 18.1 toward of 19.2: can be trusted
+    C: 61.00 km west, 137.00 km north, beam 5.3 km up
+      rain 36.7, ground 39.9: can be trusted
+      wind 28.1 toward, ground 37.6 toward of 57.7: beam too high
+    D: 74.33 km west, 125.00 km north, beam 5.1 km up
+      rain 43.3, ground 46.3: can be trusted
+      wind 13.2 away, ground 21.2 away of 61.8: beam too wide
+    E: 47.00 km west, 120.33 km north, beam 4.4 km up
+      rain 45.3, ground 48.3: can be trusted
+      wind 20.1 away, unwrapped 43.9 toward, ground 52.1 toward of 67.8: wrapped
+    F: 53.00 km west, 107.00 km north, beam 4.0 km up
+      rain 43.9, ground 46.8: can be trusted
+      wind 16.7 away, ground 19.5 away of 62.9: crosswind, reads low
+    G: 59.00 km west, 93.67 km north, beam 3.7 km up
+      rain 26.7, ground 28.4: can be trusted
+      wind 29.8 away, ground 34.0 away of 44.4: can be trusted
 
-        """,
-    }
-  })
+    """
+
+  expect_key(with_places(pinhole_source, [(-60.3, 120.3)]), key, options: "--quiz")
 }
 
 test "a quiz on a dry map has one pick, as far north and west as it can be" with scenarios {
-  with_scene(drizzle_source.replace(`"shield": {"radius_km": 1000, "dbz": 35},`, ""), () => {
-    expect run_command("scene.json --out lesson --quiz") == CommandResult {
-      stdout: """
-        Hour 0, S band, 1 deg beam at 0 deg, wind limit 20 m/s
-        A: 1.45 km west, 29.75 km north, beam 0.1 km up
-          rain no echo, ground under 10: can be trusted
-          wind no echo, ground 1.0 toward of 20.0: no echo, wind unseen
+  key = """
+    Hour 0, S band, 1 deg beam at 0 deg, wind limit 20 m/s
+    A: 1.45 km west, 29.75 km north, beam 0.1 km up
+      rain no echo, ground under 10: can be trusted
+      wind no echo, ground 1.0 toward of 20.0: no echo, wind unseen
 
-        """,
-    }
-  })
+    """
+
+  expect_key(
+    drizzle_source.replace(`"shield": {"radius_km": 1000, "dbz": 35},`, ""),
+    key,
+    options: "--quiz",
+  )
 }
 
 test "a coast of one point or of 201 is refused, and nothing is saved" with scenarios {
@@ -261,23 +257,21 @@ test "with a coast, each place's first line ends with its distance from it" with
     (215.0, 48.0),
   ]
   given = [(70.5, -75.5), (95.0, -70.0), (-20.5, -126.5)]
-  with_scene(with_places(with_coast(landfall_source, shore), given), () => {
-    expect run_command("scene.json --out lesson --format ppm") == CommandResult {
-      stdout: """
-        Hour 0, C band, 1.6 deg beam at 0.9 deg, wind limit 26 m/s
-        A: 70.50 km east, 75.50 km south, beam 2.3 km up, 32.8 km from the coast
-          rain 37.8, ground 49.2: weakened by rain
-          wind 10.1 toward, unwrapped 41.9 away, ground 46.2 away of 47.9: wrapped
-        B: 95.50 km east, 69.50 km south, beam 2.7 km up, 58.0 km from the coast
-          rain no echo, ground under 10: can be trusted
-          wind no echo, ground 6.2 toward of 6.3: no echo, wind unseen
-        C: 20.50 km west, 126.50 km south, beam 3.0 km up, 65.1 km from the coast
-          rain missing data, ground 46.1: blocked by a hill
-          wind missing data, ground 13.7 away of 22.4: blocked by a hill
+  key = """
+    Hour 0, C band, 1.6 deg beam at 0.9 deg, wind limit 26 m/s
+    A: 70.50 km east, 75.50 km south, beam 2.3 km up, 32.8 km from the coast
+      rain 37.8, ground 49.2: weakened by rain
+      wind 10.1 toward, unwrapped 41.9 away, ground 46.2 away of 47.9: wrapped
+    B: 95.50 km east, 69.50 km south, beam 2.7 km up, 58.0 km from the coast
+      rain no echo, ground under 10: can be trusted
+      wind no echo, ground 6.2 toward of 6.3: no echo, wind unseen
+    C: 20.50 km west, 126.50 km south, beam 3.0 km up, 65.1 km from the coast
+      rain missing data, ground 46.1: blocked by a hill
+      wind missing data, ground 13.7 away of 22.4: blocked by a hill
 
-        """,
-    }
-  })
+    """
+
+  expect_key(with_places(with_coast(landfall_source, shore), given), key, options: "--format ppm")
 }
 
 test "a coast changes none of a quiz's picks" with scenarios {
@@ -289,57 +283,53 @@ test "a coast changes none of a quiz's picks" with scenarios {
     (-10.0, -10.0),
     (5.0, 120.0),
   ]
-  with_scene(with_coast(landfall_source, shore), () => {
-    expect run_command("scene.json --out lesson --hour 3 --quiz") == CommandResult {
-      stdout: """
-        Hour 3, C band, 1.6 deg beam at 0.9 deg, wind limit 26 m/s
-        A: 93.50 km east, 199.50 km north, beam 6.3 km up, 119.0 km from the coast
-          rain 41.0, ground 48.1: beam too high
-          wind 8.1 toward, ground 10.8 toward of 23.4: crosswind, reads low
-        B: 98.50 km west, 43.50 km north, beam 2.4 km up, 94.0 km from the coast
-          rain missing data, ground 45.1: blocked by a hill
-          wind missing data, ground 0.6 toward of 22.2: blocked by a hill
-        C: 69.50 km east, 22.50 km south, beam 1.5 km up, 36.7 km from the coast
-          rain 25.5, ground 51.3: weakened by rain
-          wind 7.6 toward, unwrapped 59.6 toward, ground 61.7 toward of 61.9: wrapped
-        D: 89.50 km east, 31.50 km south, beam 2.1 km up, 53.1 km from the coast
-          rain no echo, ground 35.0: weakened by rain
-          wind no echo, ground 44.6 toward of 52.2: no echo, wind unseen
-        E: 17.50 km east, 75.50 km south, beam 1.6 km up, 28.7 km from the coast
-          rain 29.5, ground 31.8: can be trusted
-          wind 24.1 away, ground 25.2 away of 40.7: can be trusted
-        F: 17.50 km west, 174.50 km south, beam 4.6 km up, 64.0 km from the coast
-          rain 37.6, ground 45.0: partly blocked
-          wind 1.5 toward, ground 1.3 toward of 20.9: crosswind, reads low
+  key = """
+    Hour 3, C band, 1.6 deg beam at 0.9 deg, wind limit 26 m/s
+    A: 93.50 km east, 199.50 km north, beam 6.3 km up, 119.0 km from the coast
+      rain 41.0, ground 48.1: beam too high
+      wind 8.1 toward, ground 10.8 toward of 23.4: crosswind, reads low
+    B: 98.50 km west, 43.50 km north, beam 2.4 km up, 94.0 km from the coast
+      rain missing data, ground 45.1: blocked by a hill
+      wind missing data, ground 0.6 toward of 22.2: blocked by a hill
+    C: 69.50 km east, 22.50 km south, beam 1.5 km up, 36.7 km from the coast
+      rain 25.5, ground 51.3: weakened by rain
+      wind 7.6 toward, unwrapped 59.6 toward, ground 61.7 toward of 61.9: wrapped
+    D: 89.50 km east, 31.50 km south, beam 2.1 km up, 53.1 km from the coast
+      rain no echo, ground 35.0: weakened by rain
+      wind no echo, ground 44.6 toward of 52.2: no echo, wind unseen
+    E: 17.50 km east, 75.50 km south, beam 1.6 km up, 28.7 km from the coast
+      rain 29.5, ground 31.8: can be trusted
+      wind 24.1 away, ground 25.2 away of 40.7: can be trusted
+    F: 17.50 km west, 174.50 km south, beam 4.6 km up, 64.0 km from the coast
+      rain 37.6, ground 45.0: partly blocked
+      wind 1.5 toward, ground 1.3 toward of 20.9: crosswind, reads low
 
-        """,
-    }
-  })
+    """
+
+  expect_key(with_coast(landfall_source, shore), key, options: "--hour 3 --quiz")
 }
 
 test "a coast is measured from the scene's origin, to a leg, a corner or an end" with scenarios {
   shore = [(0.05, -14.95), (20.05, -14.95), (20.05, -14.95), (20.05, 5.05)]
   given = [(10.05, -9.95), (23.05, -18.95), (20.05, 12.05), (17.05, -0.95)]
-  with_scene(with_places(with_coast(drizzle_source, shore), given), () => {
-    expect run_command("scene.json --out lesson") == CommandResult {
-      stdout: """
-        Hour 0, S band, 1 deg beam at 0 deg, wind limit 20 m/s
-        A: 0.05 km east, 4.95 km south, beam 0.0 km up, 5.0 km from the coast
-          rain 35.4, ground 35.4: can be trusted
-          wind 0.3 away, ground 0.2 away of 20.0: crosswind, reads low
-        B: 13.05 km east, 13.95 km south, beam 0.1 km up, 5.0 km from the coast
-          rain 35.9, ground 35.9: can be trusted
-          wind 13.7 away, ground 13.7 away of 20.0: can be trusted
-        C: 10.05 km east, 17.05 km north, beam 0.1 km up, 7.0 km from the coast
-          rain 37.1, ground 37.3: can be trusted
-          wind 10.2 away, ground 10.2 away of 20.0: can be trusted
-        D: 7.05 km east, 4.05 km north, beam 0.0 km up, 3.0 km from the coast
-          rain 36.3, ground 36.4: can be trusted
-          wind 17.4 away, ground 17.3 away of 20.0: can be trusted
+  key = """
+    Hour 0, S band, 1 deg beam at 0 deg, wind limit 20 m/s
+    A: 0.05 km east, 4.95 km south, beam 0.0 km up, 5.0 km from the coast
+      rain 35.4, ground 35.4: can be trusted
+      wind 0.3 away, ground 0.2 away of 20.0: crosswind, reads low
+    B: 13.05 km east, 13.95 km south, beam 0.1 km up, 5.0 km from the coast
+      rain 35.9, ground 35.9: can be trusted
+      wind 13.7 away, ground 13.7 away of 20.0: can be trusted
+    C: 10.05 km east, 17.05 km north, beam 0.1 km up, 7.0 km from the coast
+      rain 37.1, ground 37.3: can be trusted
+      wind 10.2 away, ground 10.2 away of 20.0: can be trusted
+    D: 7.05 km east, 4.05 km north, beam 0.0 km up, 3.0 km from the coast
+      rain 36.3, ground 36.4: can be trusted
+      wind 17.4 away, ground 17.3 away of 20.0: can be trusted
 
-        """,
-    }
-  })
+    """
+
+  expect_key(with_places(with_coast(drizzle_source, shore), given), key)
 }
 
 test "a place is measured to an island's shore from inside and from outside" with scenarios {
@@ -349,55 +339,49 @@ test "a place is measured to an island's shore from inside and from outside" wit
   })
 
   given = [(13.05, -1.95), (27.05, -0.95)]
-  with_scene(with_places(with_coast(drizzle_source, shore), given), () => {
-    expect run_command("scene.json --out lesson") == CommandResult {
-      stdout: """
-        Hour 0, S band, 1 deg beam at 0 deg, wind limit 20 m/s
-        A: 3.05 km east, 3.05 km north, beam 0.0 km up, 4.6 km from the coast
-          rain 35.2, ground 35.2: can be trusted
-          wind 14.2 away, ground 14.1 away of 20.0: can be trusted
-        B: 17.05 km east, 4.05 km north, beam 0.0 km up, 5.8 km from the coast
-          rain 35.6, ground 35.7: can be trusted
-          wind 19.5 away, ground 19.5 away of 20.0: can be trusted
+  key = """
+    Hour 0, S band, 1 deg beam at 0 deg, wind limit 20 m/s
+    A: 3.05 km east, 3.05 km north, beam 0.0 km up, 4.6 km from the coast
+      rain 35.2, ground 35.2: can be trusted
+      wind 14.2 away, ground 14.1 away of 20.0: can be trusted
+    B: 17.05 km east, 4.05 km north, beam 0.0 km up, 5.8 km from the coast
+      rain 35.6, ground 35.7: can be trusted
+      wind 19.5 away, ground 19.5 away of 20.0: can be trusted
 
-        """,
-    }
-  })
+    """
+
+  expect_key(with_places(with_coast(drizzle_source, shore), given), key)
 }
 
 test "a coast that's off the map is measured, even from a place that's out of range"
     with scenarios {
   shore = [(-5000.0, 95.05), (5000.0, 95.05)]
   given = [(25.05, -4.95), (38.05, 23.05)]
-  with_scene(with_places(with_coast(drizzle_source, shore), given), () => {
-    expect run_command("scene.json --out lesson") == CommandResult {
-      stdout: """
-        Hour 0, S band, 1 deg beam at 0 deg, wind limit 20 m/s
-        A: 15.05 km east, 0.05 km north, beam 0.0 km up, 100.0 km from the coast
-          rain 36.0, ground 36.1: can be trusted
-          wind 20.0 away, ground 20.0 away of 20.0: can be trusted
-        B: 28.05 km east, 28.05 km north, 72.0 km from the coast
-          rain missing data, ground 36.9: out of range
-          wind missing data, ground 14.1 away of 20.0: out of range
+  key = """
+    Hour 0, S band, 1 deg beam at 0 deg, wind limit 20 m/s
+    A: 15.05 km east, 0.05 km north, beam 0.0 km up, 100.0 km from the coast
+      rain 36.0, ground 36.1: can be trusted
+      wind 20.0 away, ground 20.0 away of 20.0: can be trusted
+    B: 28.05 km east, 28.05 km north, 72.0 km from the coast
+      rain missing data, ground 36.9: out of range
+      wind missing data, ground 14.1 away of 20.0: out of range
 
-        """,
-    }
-  })
+    """
+
+  expect_key(with_places(with_coast(drizzle_source, shore), given), key)
 }
 
 test "an empty list is no coast" with scenarios {
   given = [(25.05, -4.95)]
-  with_scene(with_places(with_coast(drizzle_source, []), given), () => {
-    expect run_command("scene.json --out lesson") == CommandResult {
-      stdout: """
-        Hour 0, S band, 1 deg beam at 0 deg, wind limit 20 m/s
-        A: 15.05 km east, 0.05 km north, beam 0.0 km up
-          rain 36.0, ground 36.1: can be trusted
-          wind 20.0 away, ground 20.0 away of 20.0: can be trusted
+  key = """
+    Hour 0, S band, 1 deg beam at 0 deg, wind limit 20 m/s
+    A: 15.05 km east, 0.05 km north, beam 0.0 km up
+      rain 36.0, ground 36.1: can be trusted
+      wind 20.0 away, ground 20.0 away of 20.0: can be trusted
 
-        """,
-    }
-  })
+    """
+
+  expect_key(with_places(with_coast(drizzle_source, []), given), key)
 }
 
 // The beam's bottom crosses the near eyewall in rain, and its top crosses it in ice.
@@ -415,17 +399,15 @@ const far_wall_source: Str = `
 test "the beam's top reads a far eyewall, whether or not a hill hides its bottom" with scenarios {
   source = with_places(far_wall_source, [(0.0, 252.0)])
   hills = `[{"east_km": 0, "north_km": 10, "height_m": 110, "radius_km": 5}]`
-  with_scene(each(source, with_field(source, "hills", hills)), () => {
-    expect run_command("scene.json --out lesson") == CommandResult {
-      stdout: """
-        Hour 0, X band, 1 deg beam at 0.5 deg, wind limit 26 m/s
-        A: 0.50 km east, 252.50 km north, beam 6.0 km up
-          rain 35.7, ground 51.6: weakened by rain
-          wind 11.2 toward, ground 19.4 toward of 60.0: beam too high
+  key = """
+    Hour 0, X band, 1 deg beam at 0.5 deg, wind limit 26 m/s
+    A: 0.50 km east, 252.50 km north, beam 6.0 km up
+      rain 35.7, ground 51.6: weakened by rain
+      wind 11.2 toward, ground 19.4 toward of 60.0: beam too high
 
-        """,
-    }
-  })
+    """
+
+  expect_key(each(source, with_field(source, "hills", hills)), key)
 }
 
 // The beam is about as wide as the whole eyewall.
@@ -442,20 +424,18 @@ const small_wall_source: Str = `
   `
 
 test "an eyewall weakens only the side of the beam that crosses it" with scenarios {
-  with_scene(with_places(small_wall_source, [(11.2, 60.2), (-0.5, 36.8)]), () => {
-    expect run_command("scene.json --out lesson") == CommandResult {
-      stdout: """
-        Hour 0, X band, 10 deg beam at 0.5 deg, wind limit 26 m/s
-        A: 11.17 km east, 60.17 km north, beam 0.8 km up
-          rain 20.5, ground 23.9: can be trusted
-          wind 0.1 away, ground 0.6 toward of 20.8: crosswind, reads low
-        B: 0.50 km west, 36.83 km north, beam 0.4 km up
-          rain 29.7, ground 41.5: weakened by rain
-          wind 23.5 toward, ground 4.4 away of 40.1: weakened by rain
+  key = """
+    Hour 0, X band, 10 deg beam at 0.5 deg, wind limit 26 m/s
+    A: 11.17 km east, 60.17 km north, beam 0.8 km up
+      rain 20.5, ground 23.9: can be trusted
+      wind 0.1 away, ground 0.6 toward of 20.8: crosswind, reads low
+    B: 0.50 km west, 36.83 km north, beam 0.4 km up
+      rain 29.7, ground 41.5: weakened by rain
+      wind 23.5 toward, ground 4.4 away of 40.1: weakened by rain
 
-        """,
-    }
-  })
+    """
+
+  expect_key(with_places(small_wall_source, [(11.2, 60.2), (-0.5, 36.8)]), key)
 }
 
 fn grazed_source() -> Text {
@@ -464,17 +444,15 @@ fn grazed_source() -> Text {
 }
 
 test "a hill that grazes a worn-out beam isn't blamed for its silence" with scenarios {
-  with_scene(with_places(grazed_source(), [(120.5, -87.5)]), () => {
-    expect run_command("scene.json --out lesson") == CommandResult {
-      stdout: """
-        Hour 0, X band, 1 deg beam at 0.5 deg, wind limit 26 m/s
-        A: 120.50 km east, 87.50 km south, beam 2.6 km up
-          rain no echo, ground 43.6: weakened by rain
-          wind no echo, ground 25.0 toward of 56.7: no echo, wind unseen
+  key = """
+    Hour 0, X band, 1 deg beam at 0.5 deg, wind limit 26 m/s
+    A: 120.50 km east, 87.50 km south, beam 2.6 km up
+      rain no echo, ground 43.6: weakened by rain
+      wind no echo, ground 25.0 toward of 56.7: no echo, wind unseen
 
-        """,
-    }
-  })
+    """
+
+  expect_key(with_places(grazed_source(), [(120.5, -87.5)]), key)
 }
 
 test "a hill that grazes the beam blocks fewer than 100 pixels" {
@@ -492,20 +470,18 @@ test "a low hill casts no shadow on dry weather, and a high one hides the rain" 
     `
 
   source = with_field(with_field(landfall_source, "radar", radar), "hills", hills)
-  with_scene(with_places(source, [(280.5, 40.5), (-0.5, -211.5)]), () => {
-    expect run_command("scene.json --out lesson") == CommandResult {
-      stdout: """
-        Hour 0, C band, 1.6 deg beam at 0.3 deg, wind limit 26 m/s
-        A: 280.50 km east, 40.50 km north, beam 6.2 km up
-          rain no echo, ground under 10: can be trusted
-          wind no echo, ground 17.9 toward of 25.7: no echo, wind unseen
-        B: 0.50 km west, 211.50 km south, beam 3.8 km up
-          rain missing data, ground 17.8: blocked by a hill
-          wind missing data, ground 3.2 away of 18.9: blocked by a hill
+  key = """
+    Hour 0, C band, 1.6 deg beam at 0.3 deg, wind limit 26 m/s
+    A: 280.50 km east, 40.50 km north, beam 6.2 km up
+      rain no echo, ground under 10: can be trusted
+      wind no echo, ground 17.9 toward of 25.7: no echo, wind unseen
+    B: 0.50 km west, 211.50 km south, beam 3.8 km up
+      rain missing data, ground 17.8: blocked by a hill
+      wind missing data, ground 3.2 away of 18.9: blocked by a hill
 
-        """,
-    }
-  })
+    """
+
+  expect_key(with_places(source, [(280.5, 40.5), (-0.5, -211.5)]), key)
 }
 
 // A hill hides one side of a low beam, and the wind differs from one side to the other.
@@ -523,17 +499,15 @@ const half_hidden_source: Str = `
   `
 
 test "a hill's effect on the wind is blamed on the hill" with scenarios {
-  with_scene(with_places(half_hidden_source, [(0.1, 27.7)]), () => {
-    expect run_command("scene.json --out lesson") == CommandResult {
-      stdout: """
-        Hour 0, S band, 4 deg beam at 0.5 deg, wind limit 26 m/s
-        A: 0.10 km east, 27.70 km north, beam 0.3 km up
-          rain 26.6, ground 25.6: can be trusted
-          wind 17.0 away, ground 6.6 away of 43.2: partly blocked
+  key = """
+    Hour 0, S band, 4 deg beam at 0.5 deg, wind limit 26 m/s
+    A: 0.10 km east, 27.70 km north, beam 0.3 km up
+      rain 26.6, ground 25.6: can be trusted
+      wind 17.0 away, ground 6.6 away of 43.2: partly blocked
 
-        """,
-    }
-  })
+    """
+
+  expect_key(with_places(half_hidden_source, [(0.1, 27.7)]), key)
 }
 
 // The storm moves 20 km in a tenth of an hour, and its rain wears out every part of the beam.
@@ -552,17 +526,15 @@ const fast_source: Str = `
   `
 
 test "a track at exactly 200 km an hour is scanned" with scenarios {
-  with_scene(fast_source, () => {
-    expect run_command("scene.json --out lesson") == CommandResult {
-      stdout: """
-        Hour 0.2, X band, 0.4 deg beam at 0.2 deg, wind limit 26 m/s
-        A: 0.25 km east, 100.25 km north, beam 1.0 km up
-          rain no echo, ground 68.9: weakened by rain
-          wind no echo, ground 13.4 away of 102.4: no echo, wind unseen
+  key = """
+    Hour 0.2, X band, 0.4 deg beam at 0.2 deg, wind limit 26 m/s
+    A: 0.25 km east, 100.25 km north, beam 1.0 km up
+      rain no echo, ground 68.9: weakened by rain
+      wind no echo, ground 13.4 away of 102.4: no echo, wind unseen
 
-        """,
-    }
-  })
+    """
+
+  expect_key(fast_source, key)
 }
 
 test "a track at 200.1 km an hour is refused, and nothing is saved" with scenarios {

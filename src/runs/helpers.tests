@@ -8,6 +8,14 @@ pub fn with_scene(source: Str, commands: fn()) {
   scenarios.run(command.main, autostart: false, files: [("scene.json", source)], commands)
 }
 
+// The run succeeds, and prints just this key.
+pub fn expect_key(source: Str, key: Str, options: Str = "") {
+  with_scene(source, () => {
+    expect run_command("scene.json --out lesson {options}") == CommandResult { stdout: key }
+  })
+}
+
+// The run names this fault, and saves nothing.
 pub fn expect_scene_refused(source: Str, fault: Str) {
   with_scene(source, () => {
     expect run_command("scene.json --out lesson")
