@@ -66,6 +66,24 @@ pub fn even_wind_storm() -> Storm {
   }
 }
 
+// It rains everywhere, in a wind of 20 m/s from the west. Each pixel is 0.1 km.
+pub const drizzle_source: Str = `
+  {
+    "storm": {
+      "eye": {"radius_km": 1, "wall_width_km": 2, "wall_dbz": 35},
+      "shield": {"radius_km": 1000, "dbz": 35},
+      "winds": {"max_mps": 0},
+      "track": [
+        {"hour": 0, "east_km": -100, "north_km": 0}, {"hour": 1, "east_km": -28, "north_km": 0}
+      ]
+    },
+    "radar": {
+      "east_km": 10, "north_km": -5, "elevation_deg": 0, "range_km": 30, "wavelength": "s",
+      "wind_limit_mps": 20
+    }
+  }
+  `
+
 pub type Near = Int where -100 <= it <= 100
 pub type Degrees = Int where 0 <= it < 360
 pub type Small = Int where 1 <= it <= 30
