@@ -1,10 +1,9 @@
-import ./samples { even_wind_storm, landfall, ring_storm }
+import ./samples { at_start, even_wind_storm, landfall, ring_storm }
 import ./scene { Storm }
 
 // The ray due east. With a range of 200 km, each gate is half a km long.
 fn east_ray(storm: Storm, radar: Radar, hills: [Hill] = []) -> List<Gate> {
-  weather = Weather.at_hour(storm, 0.0) else panic("starts at hour 0")
-  Site(radar, hills).ray(weather, tau / 4.0)
+  Site(radar, hills).ray(at_start(storm), tau / 4.0)
 }
 
 const usual = Radar { range_km: 200.0 }
@@ -13,7 +12,7 @@ test "near the radar, a clear beam reads the truth" {
   // The wall is overhead, and its wind blows straight out along the ray.
   storm = ring_storm(5.0, 30.0)
   gate = east_ray(storm, Radar { ..usual, wavelength: :s })[10]
-  weather = Weather.at_hour(storm, 0.0) else panic("starts at hour 0")
+  weather = at_start(storm)
   expect gate.hidden == 0
   expect (gate.echo.received - tenths(weather.column(plane.vector(5.25, 0.0)).ground_dbz)).abs() < 5
   expect gate.speed.received == 600
@@ -36,7 +35,7 @@ test "a wide beam fills in the eye" {
 // The wall is 6 km thick, and the beam is 30 km wide where it passes over the storm's center.
 test "a wide beam blurs a thin eyewall, and doesn't make copies of it" {
   eye = scene.Eye { radius_km: 25.0, wall_width_km: 6.0, wall_dbz: 50.0 }
-  weather = Weather.at_hour(Storm { ..ring_storm(0.0, 170.0), eye }, 0.0) else panic("at hour 0")
+  weather = at_start(Storm { ..ring_storm(0.0, 170.0), eye })
   site = Site(Radar { ..usual, beam_width_deg: 10.0 }, [])
 
   // The wall is at 9.5 degrees, so the echo grows as the beam turns from 5 to 9.
@@ -57,7 +56,7 @@ test "a beam of any width blends the rain as a solid one would" (
 ) {
   eye = scene.Eye { radius_km: 15.0, wall_width_km: 6.0, wall_dbz: 50.0 }
   storm = Storm { ..ring_storm(170.0, F64(north_km)), eye }
-  weather = Weather.at_hour(storm, 0.0) else panic("starts at hour 0")
+  weather = at_start(storm)
   gates = east_ray(storm, Radar { ..usual, beam_width_deg })
   for gate in 300..380 by 4 {
     var rain = 0.0, total_weight = 0.0

@@ -1,7 +1,4 @@
-import ./samples { coast_through }
-
-// Each pixel is 1 km.
-const wide_radar = Radar { range_km: 300.0 }
+import ./samples { coast_through, wide_radar }
 
 test "a place is measured to the nearest leg, corner or end, and the ends aren't joined" {
   shore = coast_through([(0.0, 0.0), (10.0, 0.0), (10.0, 0.0), (10.0, 10.0)], wide_radar)

@@ -1,5 +1,4 @@
-// Each pixel is 1 km.
-const wide_radar = Radar { range_km: 300.0 }
+import ./samples { wide_radar }
 
 fn at(east_km: F64, north_km: F64) -> Place { Place { east_km, north_km } }
 

@@ -3,8 +3,8 @@
 // own tests.
 import ./beam { Site }
 import ./plane { vector }
-import ./samples { Lookout, landfall }
-import ./scene { Storm, Wavelength }
+import ./samples { Lookout, at_start, landfall }
+import ./scene { Wavelength }
 import ./weather { Weather }
 
 // What one line meets at one gate. Rain is in mm^6 per m^3, and not in dBZ.
@@ -135,15 +135,11 @@ fn compare_ray(site: Site, weather: Weather, bearing_deg: F64) {
   }
 }
 
-fn weather_of(storm: Storm) -> Weather {
-  Weather.at_hour(storm, 0.0) else panic("starts at hour 0")
-}
-
 test "the example's rays agree with the plain beam" {
   // Through the eye, behind each hill, and past the flank of one.
   bearing_deg = each(126.0, 56.0, 190.0, 293.0, 65.0)
   subject = landfall()
-  compare_ray(Site(subject.radar, subject.hills), weather_of(subject.storm), bearing_deg)
+  compare_ray(Site(subject.radar, subject.hills), at_start(subject.storm), bearing_deg)
 }
 
 test "any radar's ray agrees with the plain beam" (lookout: Lookout) {

@@ -1,7 +1,6 @@
 import ./beam { Gate, Site, Tenths }
-import ./samples { landfall, stages, steady_gate }
+import ./samples { at_start, landfall, stages, steady_gate }
 import ./scan { Spot, Truth }
-import ./weather { Weather }
 import ./scene
 
 // A square of equal spots, around its middle.
@@ -19,7 +18,7 @@ fn scan_with(patches: [Patch]) -> Scan {
     }
   }
 
-  weather = Weather.at_hour(landfall().storm, 0.0) else panic("starts at hour 0")
+  weather = at_start(landfall().storm)
   Scan { site: Site(scene.Radar {}, []), weather, limit: 260, spots }
 }
 

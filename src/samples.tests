@@ -25,9 +25,15 @@ pub fn ring_storm(east_km: scene.Coordinate, north_km: scene.Coordinate) -> Stor
   }
 }
 
+// Each pixel is 1 km.
+pub const wide_radar = Radar { range_km: 300.0 }
+
+pub fn at_start(storm: Storm) -> Weather {
+  Weather.at_hour(storm, 0.0) else panic("starts at hour 0")
+}
+
 pub fn scan_of(subject: Scene) -> Scan {
-  weather = Weather.at_hour(subject.storm, 0.0) else panic("starts at hour 0")
-  Scan(Site(subject.radar, subject.hills), weather)
+  Scan(Site(subject.radar, subject.hills), at_start(subject.storm))
 }
 
 // Each point is its km east and north.
@@ -84,7 +90,8 @@ pub const drizzle_source: Str = `
   }
   `
 
-pub type Near = Int where -100 <= it <= 100
+// Ranges for generated inputs. Each test scales them to its own units.
+pub type Offset = Int where -100 <= it <= 100
 pub type Degrees = Int where 0 <= it < 360
 pub type Small = Int where 1 <= it <= 30
 
@@ -92,15 +99,13 @@ pub type Small = Int where 1 <= it <= 30
 // a hill in the way of one ray, with its top somewhere near the beam.
 pub data Lookout {
   any_radar: Radar,
-  place: (Near, Near),
+  place: (Offset, Offset),
   degrees: Degrees,
   hill_km: Small,
-  hill_top: Near,
+  hill_top: Offset,
 }
 
-pub fn Lookout.weather(self) -> Weather {
-  Weather.at_hour(landfall().storm, 0.0) else panic("starts at hour 0")
-}
+pub fn Lookout.weather(self) -> Weather { at_start(landfall().storm) }
 
 pub fn Lookout.radar(self) -> Radar {
   center = @weather().center

@@ -1,4 +1,4 @@
-import ./samples { even_wind_storm, landfall, ring_storm, scan_of, steady_gate }
+import ./samples { at_start, even_wind_storm, landfall, ring_storm, scan_of, steady_gate }
 import ./scene { Hill, Radar, Scene }
 
 // Each pixel is half a km. The storm is 60 km north of the radar, and the hill is 20 km east.
@@ -58,7 +58,7 @@ test "each pixel shows the gate that its center is in" {
 test "each ray of a sweep is aimed down the middle of its half degree" {
   subject = landfall()
   site = Site(subject.radar, subject.hills)
-  weather = Weather.at_hour(subject.storm, 0.0) else panic("starts at hour 0")
+  weather = at_start(subject.storm)
   rays = site.sweep(weather)
   expect rays.size == 720
   for (ray, degrees) in [(0, 0.25), (252, 126.25), (380, 190.25), (719, 359.75)] {
@@ -71,7 +71,7 @@ test "the truth is the weather at the ground under a pixel's center" (x: Pixel, 
   site = Site(Radar { east_km: -40.0, north_km: 25.0, range_km: 100.0, elevation_deg: 30.0 }, [])
   (east, north) = ((F64(x) - 299.5) / 3.0, (299.5 - F64(y)) / 3.0)
   for storm in [even_wind_storm(), landfall().storm] {
-    weather = Weather.at_hour(storm, 0.0) else panic("starts at hour 0")
+    weather = at_start(storm)
     column = weather.column(vector(east - 40.0, north + 25.0))
     wind = column.swirl + column.drift
     truth = truth_under(site, weather, x, y)

@@ -3,11 +3,8 @@
 // the program.
 import ./beam { Gate, Site }
 import ./reading { read_gate }
-import ./samples { Degrees, Lookout, Small, even_wind_storm, ring_storm }
+import ./samples { Degrees, Lookout, Offset, Small, at_start, even_wind_storm, ring_storm }
 import ./scene { Hill, Radar, Storm }
-import ./weather { Weather }
-
-type Share = Int where -100 <= it <= 100
 
 // A hill, and a radar at the origin whose range is 200 km.
 data Setting { radar: Radar, hill_deg: F64, hill_km: F64, radius_km: F64, height_km: F64 }
@@ -33,8 +30,7 @@ fn Setting.gate(self, storm: Storm, ray_deg: F64) -> Gate {
     radius_km: @radius_km,
   }
 
-  weather = Weather.at_hour(storm, 0.0) else panic("starts at hour 0")
-  Site(@radar, [hill]).ray(weather, ray_deg.to_radians())[300]
+  Site(@radar, [hill]).ray(at_start(storm), ray_deg.to_radians())[300]
 }
 
 // Whether a line from the antenna is over 5 m deep in the hill, as it passes the summit.
@@ -51,7 +47,7 @@ type Narrow = Int where 1 <= it <= 20
 test "a place behind a hill is never taken as clear, wherever in its ray it is" (
   width: Narrow,
   degrees: Degrees,
-  hill_aside: Share,
+  hill_aside: Offset,
   shape: [Small; 3],
 ) {
   ray_deg = F64(degrees) + 0.25
@@ -73,7 +69,7 @@ test "a place behind a hill is never taken as clear, wherever in its ray it is" 
 test "a hill anywhere inside a beam of any width hides some of it" (
   width_deg: scene.BeamWidth,
   degrees: Degrees,
-  hill_aside: Share,
+  hill_aside: Offset,
   shape: [Small; 3],
 ) {
   ray_deg = F64(degrees) + 0.25
@@ -96,8 +92,8 @@ fn in_both_forms(lookout: Lookout) -> List<Lookout> {
 
 test "one more hill never makes an echo stronger, and never turns one into no echo" (
   drawn: Lookout,
-  aside: Share,
-  other_aside: Share?,
+  aside: Offset,
+  other_aside: Offset?,
 ) {
   for lookout in in_both_forms(drawn) {
     var hills = List<Hill>()
@@ -113,7 +109,7 @@ test "one more hill never makes an echo stronger, and never turns one into no ec
 
 test "a hill makes missing data just where it hides over half of the beam, or takes its echo" (
   drawn: Lookout,
-  aside: Share,
+  aside: Offset,
 ) {
   for lookout in in_both_forms(drawn) {
     in_the_open = lookout.ray([])

@@ -1,3 +1,5 @@
+import ./samples { Degrees, Small }
+
 const east = vector(1.0, 0.0)
 const at_sea = Antenna { place: vector(0.0, 0.0), height_km: 0.0 }
 
@@ -47,8 +49,8 @@ test "each of many hills casts its own shadow" {
   }
 }
 
+// In km. It keeps a hill within reach of these tests' walks, which are 50 km long.
 type Near = Int where -40 <= it <= 40
-type Small = Int where 1 <= it <= 30
 
 // The model walks out in steps of 10 m, and looks whether the line is under the ground.
 test "the skyline agrees with a walk along the line" (shapes: [(Near, Near, Small, Small); 3]) {
@@ -75,8 +77,6 @@ fn hits_ground(antenna: Antenna, hills: [Hill], slope: F64) -> Bool {
 
   false
 }
-
-type Degrees = Int where 0 <= it < 360
 
 // No line dips further than the edge of the widest level beam, so a skyline below that hides
 // nothing.

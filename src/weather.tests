@@ -1,8 +1,7 @@
+import ./beam { Percent }
 import ./plane { heading }
-import ./samples { landfall, ring_storm }
+import ./samples { Offset, at_start, landfall, ring_storm }
 import ./scene { Hemisphere }
-
-fn at_start(storm: Storm) -> Weather { Weather.at_hour(storm, 0.0) else panic("starts at hour 0") }
 
 fn is_near(a: Vector, east: F64, north: F64) -> Bool { (a - vector(east, north)).length() < 1e-6 }
 
@@ -88,9 +87,6 @@ test "a band that hardly winds still stops at its ends" {
   expect band_dbz(band, 1.0, km, degrees.to_radians()) < 10.0
 }
 
-type Percent = Int where 0 <= it <= 100
-type Nudge = Int where -100 <= it <= 100
-
 // A place on a band's middle line, this far from its inner end to its outer one.
 fn on_band(band: Band, spin: F64, part: F64) -> Vector {
   heading((band.bearing_deg + spin * band.turn_deg * part).to_radians())
@@ -102,7 +98,7 @@ test "any band has its rain along its line, and none far from it" (
   band: Band,
   is_northern: Bool,
   percent: Percent,
-  nudge: (Nudge, Nudge),
+  nudge: (Offset, Offset),
 ) {
   spin = if is_northern { 1.0 } else { -1.0 }
   middle = on_band(band, spin, F64(percent) / 100.0)
