@@ -1,4 +1,4 @@
-import ./samples { at_start, even_wind_storm, landfall, ring_storm }
+import ./samples { at_start, downpour, landfall, ring_storm }
 import ./scene { Storm }
 
 // The ray due east. With a range of 200 km, each gate is half a km long.
@@ -126,14 +126,14 @@ test "a high hill hides the whole beam, and a low one a part" {
 
 test "a tilted beam reads less of a level wind" {
   (elevation_deg, expected) = each((0.0, 300), (20.0, 282), (45.0, 212))
-  gates = east_ray(even_wind_storm(), Radar { ..usual, elevation_deg })
+  gates = east_ray(downpour(), Radar { ..usual, elevation_deg })
   expect gates.all(gate => gate.speed.received == expected and gate.speed.widened == 300)
 }
 
 test "a hill that hides part of the beam dims the echo, but doesn't slow the wind" {
   (height_m, hidden) = each((160.0, 25), (240.0, 59), (330.0, 88))
   hill = Hill { east_km: 20.0, north_km: 0.0, height_m, radius_km: 3.0 }
-  behind = east_ray(even_wind_storm(), usual, [hill])[50..]
+  behind = east_ray(downpour(), usual, [hill])[50..]
   expect behind.all(gate => gate.hidden == hidden and gate.echo.past_hills < gate.echo.risen)
   expect behind.all(gate => gate.speed.received == 300)
 }

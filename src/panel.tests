@@ -1,6 +1,6 @@
 import ./places { Point }
-import ./samples { coast_through, landfall, pinhole, scan_of }
-import ./scene { Eye, Radar, Scene, Shield, Storm, TrackPoint, Winds }
+import ./samples { coast_through, even_wind_storm, landfall, level_radar, pinhole, scan_of }
+import ./scene { Radar, Scene }
 
 fn Picture.on_map_at(self, x: Int, y: Int) -> Swatch {
   @pixels[(map_top + y) * page_width + map_left + x]
@@ -65,54 +65,40 @@ test "an eyewall that reads as a breeze is marked as a crosswind" {
   expect wind_mark_at(scan, 70.5, -75.5) == :mark(:wrapped)
 }
 
-// It rains everywhere, and the only wind is the storm's own motion, due east.
-fn scan_of_west_wind(mps: F64, radar: Radar) -> Scan {
-  storm = Storm {
-    eye: Eye { radius_km: 1.0, wall_width_km: 2.0, wall_dbz: 35.0 },
-    shield: Shield { radius_km: 1000.0, dbz: 35.0 },
-    winds: Winds { max_mps: 0.0 },
-    track: [
-      TrackPoint { hour: 0.0, east_km: -100.0, north_km: 0.0 },
-      TrackPoint { hour: 1.0, east_km: -100.0 + 3.6 * mps, north_km: 0.0 },
-    ],
-  }
-
-  scan_of(Scene { storm, radar })
-}
-
-const level_radar = Radar {
-  elevation_deg: 0.0,
-  range_km: 30.0,
-  wavelength: :s,
-  wind_limit_mps: 60.0,
-}
+// None of the winds below is past its limit.
+const high_limit_radar = Radar { ..level_radar, wind_limit_mps: 60.0 }
 
 test "a 20 m/s wind is a crosswind where it reads 8.5 either way, but not 11.5" {
-  scan = scan_of_west_wind(20.0, level_radar)
+  storm = even_wind_storm(dbz: 35.0, east_mps: 20.0)
+  scan = scan_of(Scene { storm, radar: high_limit_radar })
   expect wind_mark_at(scan, 6.35, 13.55) == :mark(:crosswind)
   expect wind_mark_at(scan, -6.35, -13.55) == :mark(:crosswind)
   expect wind_mark_at(scan, 8.65, 12.25) == :mark(:trustworthy)
 }
 
 test "an 8 m/s wind is a crosswind where it reads 2.6, but not 3.5" {
-  scan = scan_of_west_wind(8.0, level_radar)
+  storm = even_wind_storm(dbz: 35.0, east_mps: 8.0)
+  scan = scan_of(Scene { storm, radar: high_limit_radar })
   expect wind_mark_at(scan, 4.85, 14.15) == :mark(:crosswind)
   expect wind_mark_at(scan, 6.55, 13.45) == :mark(:trustworthy)
 }
 
 test "a 4 m/s wind is never a crosswind" {
-  scan = scan_of_west_wind(4.0, level_radar)
+  storm = even_wind_storm(dbz: 35.0, east_mps: 4.0)
+  scan = scan_of(Scene { storm, radar: high_limit_radar })
   expect scan.spots.all(spot => wind_mark(spot, scan.limit) is :trustworthy | :out_of_range)
 }
 
 test "a 50 m/s wind that reads low stays wrapped where it's past the limit" {
-  scan = scan_of_west_wind(50.0, Radar { ..level_radar, wind_limit_mps: 10.0 })
+  radar = Radar { ..level_radar, wind_limit_mps: 10.0 }
+  scan = scan_of(Scene { storm: even_wind_storm(dbz: 35.0, east_mps: 50.0), radar })
   expect wind_mark_at(scan, 2.05, 14.85) == :mark(:crosswind)
   expect wind_mark_at(scan, 5.15, 14.05) == :mark(:wrapped)
 }
 
 test "a 40 m/s wind that reads low stays too high where a steep tilt takes 5 m/s off it" {
-  scan = scan_of_west_wind(40.0, Radar { ..level_radar, elevation_deg: 45.0, range_km: 12.0 })
+  radar = Radar { ..high_limit_radar, elevation_deg: 45.0, range_km: 12.0 }
+  scan = scan_of(Scene { storm: even_wind_storm(dbz: 35.0, east_mps: 40.0), radar })
   expect wind_mark_at(scan, 0.78, 2.9) == :mark(:crosswind)
   expect wind_mark_at(scan, 1.94, 2.3) == :mark(:too_high)
 }

@@ -1,4 +1,5 @@
 // Scenes and gates that several modules' tests share.
+import json
 import ./beam { Gate, Site, Stages, Tenths }
 import ./coast { Coast }
 import ./scan { Scan }
@@ -58,37 +59,34 @@ pub fn steady_gate(dbz: Tenths, speed: Tenths) -> Gate {
   Gate { hidden: 0, echo: steady(dbz), speed: steady(speed), echo_without_hills: dbz }
 }
 
-// Rain everywhere near the origin, in a wind that's 30 m/s toward the east and 40 toward the north
-// at every place and height. The storm has no swirl, so that wind is just its own motion.
-pub fn even_wind_storm() -> Storm {
+// Rain everywhere near the origin, in a wind that's the same at every position and height. The
+// storm has no swirl, so that wind is just its own motion, toward the east and the north.
+pub fn even_wind_storm(dbz: scene.Reflectivity, east_mps: F64, north_mps: F64 = 0.0) -> Storm {
   Storm {
-    eye: Eye { radius_km: 1.0, wall_width_km: 1.0, wall_dbz: 40.0 },
-    shield: Shield { radius_km: 1000.0, dbz: 45.0 },
+    eye: Eye { radius_km: 1.0, wall_width_km: 2.0, wall_dbz: dbz },
+    shield: Shield { radius_km: 1000.0, dbz },
     winds: Winds { max_mps: 0.0 },
     track: [
-      TrackPoint { hour: 0.0, east_km: -50.0, north_km: -50.0 },
-      TrackPoint { hour: 1.0, east_km: 58.0, north_km: 94.0 },
+      TrackPoint { hour: 0.0, east_km: -100.0, north_km: 0.0 },
+      TrackPoint { hour: 1.0, east_km: -100.0 + 3.6 * east_mps, north_km: 3.6 * north_mps },
     ],
   }
 }
 
-// It rains everywhere, in a wind of 20 m/s from the west. Each pixel is 0.1 km.
-pub const drizzle_source: Str = `
-  {
-    "storm": {
-      "eye": {"radius_km": 1, "wall_width_km": 2, "wall_dbz": 35},
-      "shield": {"radius_km": 1000, "dbz": 35},
-      "winds": {"max_mps": 0},
-      "track": [
-        {"hour": 0, "east_km": -100, "north_km": 0}, {"hour": 1, "east_km": -28, "north_km": 0}
-      ]
-    },
-    "radar": {
-      "east_km": 10, "north_km": -5, "elevation_deg": 0, "range_km": 30, "wavelength": "s",
-      "wind_limit_mps": 20
-    }
+pub fn downpour() -> Storm { even_wind_storm(dbz: 45.0, east_mps: 30.0, north_mps: 40.0) }
+
+// Each pixel is 0.1 km.
+pub const level_radar = Radar { elevation_deg: 0.0, range_km: 30.0, wavelength: :s }
+
+// The wind is just at the limit of a radar that stands away from the origin.
+pub fn drizzle() -> Scene {
+  Scene {
+    storm: even_wind_storm(dbz: 35.0, east_mps: 20.0),
+    radar: Radar { ..level_radar, east_km: 10.0, north_km: -5.0, wind_limit_mps: 20.0 },
   }
-  `
+}
+
+pub const drizzle_source = json.encode(drizzle())
 
 // Ranges for generated inputs. Each test scales them to its own units.
 pub type Offset = Int where -100 <= it <= 100

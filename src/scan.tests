@@ -1,4 +1,4 @@
-import ./samples { at_start, even_wind_storm, landfall, ring_storm, scan_of, steady_gate }
+import ./samples { at_start, downpour, landfall, ring_storm, scan_of, steady_gate }
 import ./scene { Hill, Radar, Scene }
 
 // Each pixel is half a km. The storm is 60 km north of the radar, and the hill is 20 km east.
@@ -28,7 +28,7 @@ test "the map is north up around the radar, wherever that stands" {
 // The hill is 100 km away at 45 degrees, between the rays at 44.75 and 45.25.
 test "a thin hill between two rays casts a shadow, in dry weather and in rain" {
   scan = scan_of(Scene {
-    storm: each(ring_storm(-200.0, 0.0), even_wind_storm()),
+    storm: each(ring_storm(-200.0, 0.0), downpour()),
     radar: Radar { beam_width_deg: 0.1, wavelength: :s },
     hills: [Hill { east_km: 70.7, north_km: 70.7, height_m: 3000.0, radius_km: 0.3 }],
   })
@@ -70,7 +70,7 @@ test "each ray of a sweep is aimed down the middle of its half degree" {
 test "the truth is the weather at the ground under a pixel's center" (x: Pixel, y: Pixel) {
   site = Site(Radar { east_km: -40.0, north_km: 25.0, range_km: 100.0, elevation_deg: 30.0 }, [])
   (east, north) = ((F64(x) - 299.5) / 3.0, (299.5 - F64(y)) / 3.0)
-  for storm in [even_wind_storm(), landfall().storm] {
+  for storm in [downpour(), landfall().storm] {
     weather = at_start(storm)
     column = weather.column(vector(east - 40.0, north + 25.0))
     wind = column.swirl + column.drift

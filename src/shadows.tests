@@ -3,7 +3,7 @@
 // the program.
 import ./beam { Gate, Site }
 import ./reading { read_gate }
-import ./samples { Degrees, Lookout, Offset, Small, at_start, even_wind_storm, ring_storm }
+import ./samples { Degrees, Lookout, Offset, Small, at_start, downpour, ring_storm }
 import ./scene { Hill, Radar, Storm }
 
 // A hill, and a radar at the origin whose range is 200 km.
@@ -54,7 +54,7 @@ test "a place behind a hill is never taken as clear, wherever in its ray it is" 
   width_deg = F64(width) / 10.0
   setting = setting_of(width_deg, ray_deg + F64(hill_aside) / 200.0, shape)
   in_dry = setting.gate(ring_storm(3000.0, 0.0), ray_deg)
-  in_rain = setting.gate(even_wind_storm(), ray_deg)
+  in_rain = setting.gate(downpour(), ray_deg)
   for aside in -25..=25 {
     place_deg = ray_deg + F64(aside) / 100.0
     if setting.hides(place_deg, -0.5) { expect in_dry.hidden > 0 }

@@ -1,6 +1,7 @@
 // Whole runs with --quiz.
+import json
 import server/scenarios
-import ../samples { drizzle_source, landfall_source, pinhole_source }
+import ../samples { drizzle, landfall_source, pinhole_source }
 import ./helpers { expect_key, with_places }
 
 test "a quiz picks its own places" with scenarios {
@@ -69,9 +70,7 @@ test "a quiz on a dry map has one pick, as far north and west as it can be" with
 
     """
 
-  expect_key(
-    drizzle_source.replace(`"shield": {"radius_km": 1000, "dbz": 35},`, ""),
-    key,
-    options: "--quiz",
-  )
+  var dry = drizzle()
+  dry.storm.shield = none
+  expect_key(json.encode(dry), key, options: "--quiz")
 }
