@@ -3,14 +3,10 @@
 import math
 from pathlib import Path
 
-from pages import MAP_LEFT, MAP_SIZE, MAP_TOP, PAGE_HEIGHT, drizzle, example, read_pages, scan
+from keys import PIN, around, pixel_of, read_key
+from pages import LEGEND_LEFT, MAP_LEFT, MAP_SIZE, MAP_TOP, PAGE_HEIGHT, drizzle, example, listed, read_pages, scan
 
 COAST = ["missing data, coast", "coast"]
-LEGEND_LEFT = MAP_LEFT + MAP_SIZE + 30
-
-
-def listed(points):
-    return [{"east_km": east, "north_km": north} for east, north in points]
 
 
 def walk(shore, radar):
@@ -55,20 +51,6 @@ def check_line(page, plain, inner, outer, pins):
         assert page.says(*pixel) == ("missing data, coast" if plain.says(*pixel) == "missing data" else "coast")
 
 
-def pin_pixels(key, radar):
-    """Each pin's ring with all that's inside it, and the plate of its letter."""
-    km, found = radar["range_km"] / 300, set()
-    for line in key.splitlines()[1::3]:
-        _, east, _, across, north, _, along = line.replace(",", "").split()[:7]
-        x = MAP_LEFT + round(299.5 + float(east) * (1 if across == "east" else -1) / km)
-        y = MAP_TOP + round(299.5 - float(north) * (1 if along == "north" else -1) / km)
-        found |= {
-            (y + down, x + right) for down in range(-11, 5) for right in range(-4, 16)
-            if right >= 4 or down**2 + right**2 <= 20
-        }
-    return found
-
-
 def check(scene, shore, given, options=(), is_on_map=True):
     scene = {**scene, "places": listed(given)}
     plain_key = scan(scene, "plain", options=options)
@@ -80,12 +62,14 @@ def check(scene, shore, given, options=(), is_on_map=True):
     steps = list(walk(shore, scene["radar"]))
     inner, outer = pixels_within(0.99, steps), pixels_within(1.01, steps)
     assert bool(inner) == is_on_map
+    entries = read_key(key)[1] if key else []
+    pins = around([pixel_of(entry, scene["radar"]) for entry in entries], PIN)
     for page, plain in zip(read_pages("coast"), read_pages("plain")):
         if page.title.endswith("misleads"):
             assert page.rows == plain.rows
             continue
         check_legend(page, plain)
-        check_line(page, plain, inner, outer, pin_pixels(key, scene["radar"]))
+        check_line(page, plain, inner, outer, pins)
 
 
 def check_empty_list():
@@ -102,16 +86,23 @@ ISLAND = [
     for at in range(200)
 ]
 
+# A winding shore, with given places and then with a quiz's picks, which it mustn't change.
 check(
     LANDFALL, [(60, -210), (42, -150), (48, -105), (28, -62), (40, -24), (84, 2), (150, 14), (215, 48)],
     [(70.5, -75.5), (95, -70), (-20.5, -126.5)],
 )
 check(LANDFALL, [(60, -210), (42, -150), (52, -90), (35, -35), (-10, -10), (5, 120)], [], ["--hour", "3", "--quiz"])
+
+# A radar away from the origin, a repeated point, and legs along the middle of a row and of a column.
 check(
     drizzle(), [(0.05, -14.95), (20.05, -14.95), (20.05, -14.95), (20.05, 5.05)],
     [(10.05, -9.95), (23.05, -18.95), (20.05, 12.05), (17.05, -0.95)],
 )
+
+# An island with as many points as a coast may have.
 check(drizzle(), ISLAND, [(13.05, -1.95), (27.05, -0.95)])
+
+# A coast that's off the map is still in the legends, but an empty list leaves no trace.
 check(drizzle(), [(-5000, 95.05), (5000, 95.05)], [(25.05, -4.95), (38.05, 23.05)], is_on_map=False)
 check_empty_list()
 

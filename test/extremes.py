@@ -1,18 +1,18 @@
 #!/usr/bin/env python3
 """Runs the built program, $PROGRAM, on scenes at the ends of every range, and on a crowded one."""
 import json
-import os
 import random
-import subprocess
-from pathlib import Path
+from subprocess import CalledProcessError
 
-PLACE, LENGTH, DBZ = (-5000, 0, 0, 5000), (0.1, 1000), (0, 70)
+from pages import example, scan
+
+POSITION, LENGTH, DBZ = (-5000, 0, 0, 5000), (0.1, 1000), (0, 70)
 SHORE = (-5000, 0, 5e-324, 5000)
 pick, pick_shore = random.Random(1).choice, random.Random(2).choice
 
 
 def extreme_scene():
-    east = pick(PLACE)
+    east = pick(POSITION)
     from_km, to_km = sorted([pick(LENGTH), pick(LENGTH)])
     return {
         "storm": {
@@ -32,19 +32,19 @@ def extreme_scene():
             "seed": pick((0, 2**32 - 1)),
         },
         "radar": {
-            "east_km": pick(PLACE), "tower_m": pick((1, 1000)), "elevation_deg": pick((0, 45)),
+            "east_km": pick(POSITION), "tower_m": pick((1, 1000)), "elevation_deg": pick((0, 45)),
             "beam_width_deg": pick((0.1, 10)), "range_km": pick((10, 1000)),
             "wavelength": pick("sx"), "wind_limit_mps": pick((5, 250)),
         },
         "hills": [{
-            "east_km": pick(PLACE), "north_km": pick((0, 0.1, 500)),
+            "east_km": pick(POSITION), "north_km": pick((0, 0.1, 500)),
             "height_m": pick((0, 9000)), "radius_km": pick(LENGTH),
         }],
     }
 
 
 def crowded_scene():
-    scene = json.loads((Path(__file__).resolve().parent.parent / "examples/landfall.json").read_text())
+    scene = example("landfall")
     scene["storm"]["bands"] *= 10
     scene["storm"]["track"] = [{"hour": at, "east_km": 99 - at, "north_km": at % 7} for at in range(200)]
     scene["hills"] = [
@@ -61,7 +61,8 @@ for scene in [extreme_scene() for _ in range(12)] + [crowded_scene()]:
         for along in (radar["range_km"] * (at / 7.01 - 1) for at in range(15))
     ]
     scene["coast"] = [{"east_km": pick_shore(SHORE), "north_km": pick_shore(SHORE)} for _ in range(200)]
-    Path("scene.json").write_text(json.dumps(scene))
-    command = [os.environ["PROGRAM"], "scene.json", "-o", "pictures", "--quiz"]
-    done = subprocess.run(command, stdout=subprocess.DEVNULL)
-    assert done.returncode == 0, json.dumps(scene)
+    try:
+        scan(scene, "pictures", "svg", ["--quiz"])
+    except CalledProcessError:
+        print(json.dumps(scene))
+        raise

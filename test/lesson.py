@@ -2,7 +2,7 @@
 """Reads all eight maps by their legends' words, and compares them with a storm worked out here."""
 import math
 
-from pages import covers, places, read_pages, scan, span
+from pages import covers, map_pixels, read_pages, scan, span
 
 RANGE_KM, LIMIT, TILT = 90, 22.5, math.radians(2)
 
@@ -68,7 +68,7 @@ scan(SCENE, "lesson", options=["--hour", "5"])
 pages = read_pages("lesson")
 marks_seen = set()
 
-for row, column, east, north in places(RANGE_KM):
+for row, column, east, north in map_pixels(RANGE_KM):
     labels = [page.says(row, column) for page in pages]
     rain, wind, rain_mark, wind_mark, true_rain, true_speed, layout, ground_wind = labels
     distance, from_center = math.hypot(east, north), math.hypot(east - 30, north - 40)

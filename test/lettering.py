@@ -2,7 +2,7 @@
 """Checks the titles, captions, axes and rings in the files that the built program writes."""
 import math
 
-from pages import MAP_LEFT, MAP_SIZE, MAP_TOP, PAPER, Page, example, places, read_pages, read_ppm, row_height, scan
+from pages import MAP_LEFT, MAP_SIZE, MAP_TOP, PAPER, Page, example, map_pixels, read_pages, read_ppm, row_height, scan
 
 MAP_BOTTOM = MAP_TOP + MAP_SIZE
 
@@ -69,7 +69,7 @@ def check_axes_and_rings():
 
     # Nothing covers a reading but a small cross, and two thin rings that are half gaps.
     covered = {0: 0, 50: 0, 100: 0}
-    for row, column, east, north in places(120):
+    for row, column, east, north in map_pixels(120):
         if page.says(row, column) == "radar and rings":
             distance = math.hypot(east, north)
             ring = round(distance / 50) * 50

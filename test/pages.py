@@ -7,6 +7,7 @@ from pathlib import Path
 
 PROJECT = Path(__file__).resolve().parent.parent
 MAP_LEFT, MAP_TOP, MAP_SIZE, PAGE_WIDTH, PAGE_HEIGHT = 80, 84, 600, 1000, 750
+LEGEND_LEFT = MAP_LEFT + MAP_SIZE + 30
 PAPER = b"\xff\xff\xff"
 
 
@@ -30,6 +31,11 @@ def drizzle():
     }
 
 
+def listed(points):
+    """A scene's list of places, or its coast, from each point's km east and north."""
+    return [{"east_km": east, "north_km": north} for east, north in points]
+
+
 def scan(scene, folder, kind="ppm", options=()):
     """Returns what the program prints."""
     Path("scene.json").write_text(json.dumps(scene))
@@ -47,7 +53,7 @@ def read_ppm(path):
 
 def row_height(rows, left=0):
     """From the top of a legend's first box to the top of its second."""
-    edge = [line[left + MAP_LEFT + MAP_SIZE + 30] for line in rows[MAP_TOP:MAP_TOP + 40]]
+    edge = [line[left + LEGEND_LEFT] for line in rows[MAP_TOP:MAP_TOP + 40]]
     return edge.index(edge[0], edge.index(PAPER))
 
 
@@ -55,11 +61,11 @@ def legend(rows, left=0):
     """The colors in a page's legend boxes, from the top. The paper's own box is the last."""
     colors, step = [], row_height(rows, left)
     while PAPER not in colors:
-        colors.append(rows[MAP_TOP + step * len(colors) + 10][left + MAP_LEFT + MAP_SIZE + 45])
+        colors.append(rows[MAP_TOP + step * len(colors) + 10][left + LEGEND_LEFT + 15])
     return colors
 
 
-def places(range_km):
+def map_pixels(range_km):
     """Each map pixel's row and column on the page, and its km east and north of the radar."""
     km = 2 * range_km / MAP_SIZE
     for y in range(MAP_SIZE):
@@ -104,7 +110,7 @@ class Page:
         self.title = self.text(MAP_LEFT, 14, dot=3)
         self.caption = self.text(MAP_LEFT, 52)
         self.labels = {
-            color: self.text(MAP_LEFT + MAP_SIZE + 72, MAP_TOP + row_height(self.rows) * entry + 3)
+            color: self.text(LEGEND_LEFT + 42, MAP_TOP + row_height(self.rows) * entry + 3)
             for entry, color in enumerate(legend(self.rows))
         }
 
@@ -119,7 +125,7 @@ class Page:
         return "".join(LETTERS.get(shape, "?") for shape in shapes).rstrip()
 
     def says(self, row, column):
-        """What the legend says of the color at this place on the page."""
+        """What the legend says of the color at this pixel of the page."""
         return self.labels[self.rows[row][column]]
 
 

@@ -11,7 +11,7 @@ from contextlib import contextmanager
 from pathlib import Path
 from xml.etree import ElementTree
 
-from pages import PAGE_WIDTH, example, legend, places, read_ppm, scan
+from pages import PAGE_WIDTH, example, legend, map_pixels, read_ppm, scan
 
 
 @contextmanager
@@ -73,7 +73,7 @@ def check_missing_data_and_wrapping():
     wrapped = legend(answer, PAGE_WIDTH)[0]
     away, toward = legend(wind)[:6], legend(wind)[7:13]
 
-    for row, column, east, north in places(60):
+    for row, column, east, north in map_pixels(60):
         distance = math.hypot(east, north)
         degrees_off_hill = abs(math.degrees(math.atan2(north, east)))
         shown = (rain[row][column], wind[row][column])

@@ -1,24 +1,12 @@
 #!/usr/bin/env python3
 """Reads the pins back from the pictures, and checks the key against what the legends say there."""
-import re
-
+from keys import BOX, PLATE_ROWS, RING, around, pixel_of, read_key, signed
 from pages import (
-    LETTERS, MAP_LEFT, MAP_SIZE, MAP_TOP, PAGE_HEIGHT, PAGE_WIDTH, covers, drizzle, example, read_pages, scan,
+    LEGEND_LEFT, LETTERS, MAP_LEFT, MAP_SIZE, MAP_TOP, PAGE_HEIGHT, PAGE_WIDTH, covers, drizzle, example, listed,
+    read_pages, scan,
 )
 
-ENTRY = re.compile(
-    r"(?P<letter>[A-Z]): (?P<east>\S+ km \w+), (?P<north>\S+ km \w+)(, beam (?P<beam>\S+) km up)?\n"
-    r"  rain (?P<rain>.+), ground (?P<true_rain>.+): (?P<rain_mark>.+)\n"
-    r"  wind (?P<wind>[^,]+)(, unwrapped (?P<unwrapped>.+))?, ground .+ of (?P<speed>.+): "
-    r"(?P<wind_mark>.+)\n"
-)
 DARK, LIGHT = {"lettering", "missing data, pin"}, {"page", "missing data, halo"}
-RING = [(down, right) for down in range(-3, 4) for right in range(-3, 4) if 8 <= down**2 + right**2 <= 13]
-
-
-def signed(words):
-    size = float(words.split()[0])
-    return -size if words.endswith(("west", "south", "toward")) else size
 
 
 def fits(label, words):
@@ -45,7 +33,7 @@ def check_pin(letter, page, row, column):
     assert all(page.says(row + down, column + right) in DARK for down, right in RING)
 
     # Each dot of the letter is two pixels square, and has a light border.
-    plate = [[page.says(row + down, column + right) for right in range(4, 16)] for down in range(-11, 5)]
+    plate = [[page.says(row + down, column + right) for down, right in line] for line in PLATE_ROWS]
     assert set(plate[0] + plate[-1] + [line[side] for line in plate for side in (0, -1)]) <= LIGHT
     for top, left in [(1, 1), (2, 2)]:
         dots = "".join("#" if label in DARK else "." for line in plate[top:15:2] for label in line[left:11:2])
@@ -58,11 +46,11 @@ def check_pin(letter, page, row, column):
 
 def check_changes(page, plain, pixels):
     """Pins change nothing else, hide no lettering, and neither hide missing data nor make any up."""
-    near = {(y + down, x + right) for y, x in pixels for down in range(-11, 5) for right in range(-4, 16)}
-    assert len(near) == 16 * 20 * len(pixels)
+    near = around(pixels, BOX)
+    assert len(near) == len(BOX) * len(pixels)
     assert {color for line in page.rows for color in line} <= set(page.labels)
     for y in range(PAGE_HEIGHT):
-        for x in range(PAGE_WIDTH if y < MAP_TOP else MAP_LEFT + MAP_SIZE + 30):
+        for x in range(PAGE_WIDTH if y < MAP_TOP else LEGEND_LEFT):
             if page.rows[y][x] == plain.rows[y][x]:
                 continue
             now, before = page.says(y, x), plain.says(y, x)
@@ -73,23 +61,24 @@ def check_changes(page, plain, pixels):
             assert before != "lettering" or is_tick
 
 
-def check(scene, given, options=(), picks=0):
-    assert scan(scene, "plain", options=[word for word in options if word != "--quiz"]) == ""
-    places = [{"east_km": east, "north_km": north} for east, north in given]
-    caption, text = scan({**scene, "places": places}, "quiz", options=options).split("\n", 1)
-    pages, plain_pages = read_pages("quiz"), read_pages("plain")
-    entries = list(ENTRY.finditer(text))
-    assert "".join(entry[0] for entry in entries) == text and len(entries) == len(given) + picks
+def check_key(scene, given, options=(), picks=0):
+    """The key agrees with the pictures. Returns its entries, and the pages."""
+    caption, entries = read_key(scan({**scene, "places": listed(given)}, "quiz", options=options))
+    pages = read_pages("quiz")
+    assert len(entries) == len(given) + picks
     assert all(page.caption == caption for page in pages)
+    for entry in entries:
+        assert (entry["coast"] is not None) == ("coast" in scene)
+        check_entry(entry, pages, *pixel_of(entry, scene["radar"]))
+    return entries, pages
 
-    km = scene["radar"]["range_km"] / 300
-    pixels = [
-        (MAP_TOP + round(299.5 - signed(entry["north"]) / km), MAP_LEFT + round(299.5 + signed(entry["east"]) / km))
-        for entry in entries
-    ]
-    for entry, pixel in zip(entries, pixels):
-        check_entry(entry, pages, *pixel)
-    for page, plain in zip(pages, plain_pages):
+
+def check(scene, given, options=(), picks=0):
+    """Checks the key, and then the pins, against a run with no places."""
+    entries, pages = check_key(scene, given, options, picks)
+    pixels = [pixel_of(entry, scene["radar"]) for entry in entries]
+    assert scan(scene, "plain", options=[word for word in options if word != "--quiz"]) == ""
+    for page, plain in zip(pages, read_pages("plain")):
         if page.title.endswith("misleads"):
             assert page.rows == plain.rows
             continue
@@ -101,10 +90,17 @@ def check(scene, given, options=(), picks=0):
 DRY = drizzle()
 del DRY["storm"]["shield"]
 
+# Places in the eyewall, in the eye, in a hill's shadow and out of range, and wind that wraps each way.
 check(example("landfall"), [(77.5, -48.5), (70.5, -75.5), (95, -70), (-20.5, -126.5), (-300, 299), (100.5, 0.5)])
+
+# A quiz that picks all of its places, and one that adds to a given place.
 check(example("landfall"), [], ["--hour", "3", "--quiz"], picks=6)
 check(example("pinhole"), [(-60.3, 120.3)], ["--quiz"], picks=6)
+
+# A radar away from the origin, two places just 20 pixels apart, and wind at the limit each way.
 check(drizzle(), [(25.05, -4.95), (27.05, -4.95), (10.05, 20.05), (-4.95, -4.95)])
+
+# A map with no echo, whose one pick is so far north that its pin runs into the margin.
 check(DRY, [], ["--quiz"], picks=1)
 
 # Wind that's "weakened by rain", and wind that's "partly blocked".
