@@ -103,7 +103,7 @@ test "a true calm is trustworthy, and a gale that wraps to zero isn't" {
   expect wind_case(520, 520, steady(520)) == :wrapped
 }
 
-test "a place with no reading is never marked as wrapped" {
+test "a spot with no reading is never marked as wrapped" {
   truth = Truth { dbz: 0, along: 600, speed: 600 }
   expect wind_mark(Spot { gate: none, truth }, 260) == :out_of_range
   expect wind_mark(Spot { gate: steady_gate(0, 600), truth }, 260) == :unseen

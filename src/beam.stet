@@ -102,7 +102,7 @@ pub fn Site.ray(self, weather: Weather, bearing: F64) -> List<Gate> {
   var fans = across(@radar).map(((widths, share)) => {
     toward = heading(bearing + (widths * @radar.beam_width_deg).to_radians())
 
-    // A line is hidden if it would be for any of the places that this ray is drawn at.
+    // A line is hidden if it would be for any of the bearings that this ray is drawn at.
     skyline = @antenna.skyline(@hills, toward, gate_km, gate_count, swing: half_ray)
     Fan { toward, share, skyline, lost_db: List.filled(slopes.size, 0.0) }
   })
@@ -112,7 +112,7 @@ pub fn Site.ray(self, weather: Weather, bearing: F64) -> List<Gate> {
     distance = (F64(gate) + 0.5) * gate_km
     var blend = Blend {}
     for edit fan in fans {
-      column = weather.column(@antenna.place + fan.toward * distance)
+      column = weather.column(@antenna.position + fan.toward * distance)
       blend.add_ground(column, fan)
 
       // The rain is the same at every height up to the melting level.

@@ -62,9 +62,9 @@ test "a beam of any width blends the rain as a solid one would" (
     var rain = 0.0, total_weight = 0.0
     for line in -100..=100 {
       widths = F64(line) / 200.0
-      place = heading((90.0 + widths * beam_width_deg).to_radians()) * (F64(gate) + 0.5) * 0.5
+      at = heading((90.0 + widths * beam_width_deg).to_radians()) * (F64(gate) + 0.5) * 0.5
       weight = F64.pow(0.5, 8.0 * widths * widths)
-      rain += weight * F64.pow(10.0, weather.column(place).ground_dbz / 10.0)
+      rain += weight * F64.pow(10.0, weather.column(at).ground_dbz / 10.0)
       total_weight += weight
     }
 

@@ -4,7 +4,7 @@ import ./beam { Tenths }
 import ./coast { Coast }
 import ./frame { caption }
 import ./palette { Mark }
-import ./places { Places, Point, letter }
+import ./places { Places, Place, letter }
 import ./reading { Reading, read_gate, weakest_echo }
 import ./scales { is_rain_color, is_speed_color, is_wind_color }
 import ./scan { Scan, Truth, offset_of }
@@ -23,7 +23,7 @@ pub fn text_of(scan: Scan, places: Places, coast: Coast?) -> Text {
   text
 }
 
-fn position(scan: Scan, place: Point) -> Text {
+fn position(scan: Scan, place: Place) -> Text {
   offset = offset_of(scan.site, place.x, place.y)
   across = if offset.x > 0.0 { "east" } else { "west" }
   along = if offset.y > 0.0 { "north" } else { "south" }
@@ -32,7 +32,7 @@ fn position(scan: Scan, place: Point) -> Text {
   "{text}, beam {scan.site.middle_height(offset.length()).to_fixed(1)} km up"
 }
 
-fn from_coast(scan: Scan, place: Point, coast: Coast?) -> Text {
+fn from_coast(scan: Scan, place: Place, coast: Coast?) -> Text {
   shore = coast else return ""
   ", {shore.km_from(offset_of(scan.site, place.x, place.y)).to_fixed(1)} km from the coast"
 }
@@ -40,7 +40,7 @@ fn from_coast(scan: Scan, place: Point, coast: Coast?) -> Text {
 // What the key says of one place's weather, before it's put into words.
 data Entry { shown: Reading, unwrapped: Tenths?, truth: Truth, rain: Mark, wind: Mark }
 
-fn entry_at(scan: Scan, place: Point) -> Entry {
+fn entry_at(scan: Scan, place: Place) -> Entry {
   spec rain = View.rain.swatch(scan, place.x, place.y)
   spec wind = View.wind.swatch(scan, place.x, place.y)
 

@@ -4,13 +4,13 @@ import ./plane { Vector, distance_to_leg }
 import ./scales { height_swatch }
 import ./scan { Pixel, Scan, map_size, offset_of }
 import ./terrain { summit }
-import ./weather { place }
+import ./weather { position_of }
 
 pub fn swatch_at(scan: Scan, x: Pixel, y: Pixel) -> Swatch {
   claim result is :track | :hill | :missing | :height(_)
 
   offset = offset_of(scan.site, x, y)
-  at = scan.site.antenna.place + offset
+  at = scan.site.antenna.position + offset
   if is_on_track(scan, at) { return :track }
   if is_on_hill(scan, at) { return :hill }
   if scan.spot(x, y).gate is none { return :missing }
@@ -35,6 +35,6 @@ fn is_on_track(scan: Scan, at: Vector) -> Bool {
 
   track = scan.weather.storm.track
   any leg in 1..track.size {
-    distance_to_leg(at, place(track[leg - 1]), place(track[leg])) < pixel_km(scan)
+    distance_to_leg(at, position_of(track[leg - 1]), position_of(track[leg])) < pixel_km(scan)
   }
 }

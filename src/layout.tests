@@ -34,7 +34,7 @@ test "a hill that's smaller than a pixel is on the map" {
   expect swatch_at(scan_of(scene.Scene { ..landfall(), hills: [hill] }), 330, 270) == :hill
 }
 
-// One scan is slow, so it holds 400 hills of many sizes, each at its own place within a pixel.
+// One scan is slow, so it holds 400 hills of many sizes, each at its own position in a pixel.
 test "every hill is drawn at its summit, and no further than two pixels past its foot" {
   range_km = each(60.0, 1000.0)
   pixel_km = range_km / 300.0

@@ -8,7 +8,7 @@ pub type WindLevel = Int where 0 <= it < 10
 // A step of ground wind or of beam height.
 pub type Shade = Int where 0 <= it < 10
 
-// What the answer says of a place.
+// What the answer says of a pixel.
 pub table Mark   | color: u32 | label: Str {
   trustworthy    | 0x1d3a32   | "can be trusted"
   out_of_range   | 0xb9b9c0   | "out of range"

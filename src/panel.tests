@@ -1,4 +1,4 @@
-import ./places { Point }
+import ./places { Place }
 import ./samples { coast_through, even_wind_storm, landfall, level_radar, pinhole, scan_of }
 import ./scene { Radar, Scene }
 
@@ -105,7 +105,7 @@ test "a 40 m/s wind that reads low stays too high where a steep tilt takes 5 m/s
 
 test "no range ring or cross covers a place, or the eight pixels around it" {
   scan = scan_of(landfall())
-  on_guides: Places = [Point { x: 300, y: 299 }, Point { x: 301, y: 200 }]
+  on_guides: Places = [Place { x: 300, y: 299 }, Place { x: 301, y: 200 }]
   for view in [View.rain, :wind, :true_rain, :unwrapped, :layout, :ground_wind] {
     page = draw(view, scan, on_guides, none)
     for place in on_guides {
@@ -123,7 +123,7 @@ test "no range ring or cross covers a place, or the eight pixels around it" {
 test "a pin says missing data at just the pixels where the map under it does" {
   scan = scan_of(landfall())
   for view in [View.rain, :layout, :true_rain] {
-    page = draw(view, scan, [Point { x: 0, y: 0 }, Point { x: 279, y: 426 }], none)
+    page = draw(view, scan, [Place { x: 0, y: 0 }, Place { x: 279, y: 426 }], none)
     expect page.legend.has(:missing_stroke) == (view != :true_rain)
     expect page.on_map_at(-3, 0) == :ink
     expect page.on_map_at(3, 0) == if view == :true_rain { :ink } else { :missing_stroke }
@@ -154,7 +154,7 @@ test "the coast runs from edge to edge of the map, and says missing data where i
 
 test "the coast stops at a pin, and leaves its place uncovered" {
   scan = scan_of(landfall())
-  on_coast: Places = [Point { x: 400, y: 426 }]
+  on_coast: Places = [Place { x: 400, y: 426 }]
   (page, plain) =
     (draw(:rain, scan, on_coast, level_coast(scan)), draw(:rain, scan, on_coast, none))
   for x in 396..=415 { expect page.on_map_at(x, 426) == plain.on_map_at(x, 426) }

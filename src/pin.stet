@@ -2,7 +2,7 @@
 // one or the other stands out on any color.
 import ./font
 import ./palette { Overlay, Swatch }
-import ./places { Places, Point, letter }
+import ./places { Places, Place, letter }
 
 // The window is the inside of the ring, where the map shows through.
 pub type Part = window | stroke | halo

@@ -11,7 +11,7 @@ fn sketch(part: Part?) -> Str {
 
 // This was read by eye.
 test "two pins that are 20 pixels apart are both whole" {
-  both: Places = [Point { x: 5, y: 12 }, Point { x: 25, y: 12 }]
+  both: Places = [Place { x: 5, y: 12 }, Place { x: 25, y: 12 }]
   rows = List.filled_by(18, y => List.filled_by(42, x => sketch(part_at(both, x, y))).join(""))
   expect rows.join("\n") == """
     ..........................................
@@ -36,7 +36,7 @@ test "two pins that are 20 pixels apart are both whole" {
 }
 
 test "every pin's letter is whole, with a halo all around it" {
-  row = List.filled_by(26, at => Point { x: 4 + 20 * at, y: 11 })
+  row = List.filled_by(26, at => Place { x: 4 + 20 * at, y: 11 })
   for at, name in "ABCDEFGHIJKLMNOPQRSTUVWXYZ".chars.list() {
     var plate = Picture(12, 20, [:paper, :ink], List.filled(240, Swatch.paper))
     plate.write("{name}", 1, 1)

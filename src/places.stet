@@ -1,20 +1,20 @@
 // The lettered places that a quiz asks about, as pixels of the map.
 import system
 import ./scan { Pixel, map_size }
-import ./scene { Place, Radar }
+import ./scene { GivenPlace, Radar }
 
-// One pixel, counted from the map's northwest corner.
-pub data Point { x: Pixel, y: Pixel }
+// The pixel that a letter stands for, counted from the map's northwest corner.
+pub data Place { x: Pixel, y: Pixel }
 
 // In pixels, either across or down. It leaves each place room for its pin.
 pub const least_gap = 20
 
-pub fn are_apart(a: Point, b: Point) -> Bool {
+pub fn are_apart(a: Place, b: Place) -> Bool {
   (a.x - b.x).abs() >= least_gap or (a.y - b.y).abs() >= least_gap
 }
 
 // In the order of their letters.
-pub type Places = List<Point>
+pub type Places = List<Place>
   where it.size <= 26,
     every a in 0..it.size {
       every b in 0..a { are_apart(it[a], it[b]) }
@@ -29,17 +29,17 @@ Misplaced is Shown {
 }
 
 // Fails with every fault, so that they can all be mended at once.
-pub fn locate(given: [Place], radar: Radar) -> Places {
-  points = given.map(place => point_of(place, radar))
+pub fn locate(given: [GivenPlace], radar: Radar) -> Places {
+  located = given.map(one => place_of(one, radar))
   var faults = List<Text>()
-  for at, found in points {
-    point = found else {
+  for at, found in located {
+    place = found else {
       faults.push("place {letter(at)} is off the map")
       continue
     }
 
     for earlier in 0..at {
-      if points[earlier] is some(other) and not are_apart(point, other) {
+      if located[earlier] is some(other) and not are_apart(place, other) {
         pair = "{letter(earlier)} and {letter(at)}"
         faults.push("places {pair} must be at least {least_gap} pixels apart")
       }
@@ -47,14 +47,14 @@ pub fn locate(given: [Place], radar: Radar) -> Places {
   }
 
   if not faults.is_empty() { fail Misplaced { faults } }
-  points.map(point => point else panic("none is off the map"))
+  located.map(place => place else panic("none is off the map"))
 }
 
 // Returns none for a place that's off the map.
-fn point_of(place: Place, radar: Radar) -> Point? {
-  x = try pixel_at(place.east_km - radar.east_km, radar.range_km)
-  from_south = try pixel_at(place.north_km - radar.north_km, radar.range_km)
-  Point { x, y: map_size - 1 - from_south }
+fn place_of(given: GivenPlace, radar: Radar) -> Place? {
+  x = try pixel_at(given.east_km - radar.east_km, radar.range_km)
+  from_south = try pixel_at(given.north_km - radar.north_km, radar.range_km)
+  Place { x, y: map_size - 1 - from_south }
 }
 
 // A place that's written on a line between pixels can fall just short of it in binary: 10.1 - 10 is

@@ -1,4 +1,4 @@
-// Places and velocities on the map. x is east and y is north.
+// Positions and velocities on the map. x is east and y is north.
 import math { tau }
 import vectors
 

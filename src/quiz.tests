@@ -76,7 +76,7 @@ test "15 places and a pick for every mark make 26, and the picks run north to so
     Patch { x: 100 - at % 2 * 50, y: 500 - at / 2 * 50, spot: spot_of(in_turn[at]) }
   })
 
-  given = List.filled_by(15, at => Point { x: 599 - 20 * at, y: 599 })
+  given = List.filled_by(15, at => Place { x: 599 - 20 * at, y: 599 })
   expect picks(patches, given) == patches.reversed().map(patch => (patch.x, patch.y))
 }
 
@@ -120,14 +120,14 @@ test "all of a pick's five by five pixels have the mark, and are on the map" {
 
 test "a pick keeps 20 pixels from a given place" {
   patch = Patch { x: 100, y: 100, spot: spot_of(:wind(:wrapped)) }
-  expect picks([patch], [Point { x: 119, y: 81 }]) == []
-  expect picks([patch], [Point { x: 119, y: 80 }]) == [(100, 100)]
+  expect picks([patch], [Place { x: 119, y: 81 }]) == []
+  expect picks([patch], [Place { x: 119, y: 80 }]) == [(100, 100)]
 }
 
 test "a mark is skipped if a given or a picked place has it, even in a single pixel" {
   wrapped = Patch { x: 100, y: 100, spot: spot_of(:wind(:wrapped), speed: 250) }
   speck = Patch { ..wrapped, x: 300, each_side: 0 }
-  expect picks([wrapped, speck], [Point { x: 300, y: 100 }]) == []
+  expect picks([wrapped, speck], [Place { x: 300, y: 100 }]) == []
 
   weakened = spot_of(:rain(:weakened), speed: 261)
   expect picks([wrapped, Patch { x: 300, y: 100, spot: weakened }]) == [(300, 100)]

@@ -16,7 +16,7 @@ pub fn limit_of(radar: Radar) -> Limit {
 
 pub type Reading = missing | no_echo | echo(dbz: Tenths, speed: Tenths)
 
-// `gate` is none for a place that's out of range.
+// `gate` is none for a pixel that's out of range.
 pub fn read_gate(gate: Gate?, limit: Limit) -> Reading {
   claim (result is :missing) == (gate is not some(seen) or is_blocked(seen))
   claim if gate is some(seen) and result is :echo(dbz, speed) {

@@ -93,11 +93,11 @@ pub type Offset = Int where -100 <= it <= 100
 pub type Degrees = Int where 0 <= it < 360
 pub type Small = Int where 1 <= it <= 30
 
-// Places that are drawn freely seldom meet, so this stands a radar in the landfall storm, and puts
-// a hill in the way of one ray, with its top somewhere near the beam.
+// Positions that are drawn freely seldom meet, so this stands a radar in the landfall storm, and
+// puts a hill in the way of one ray, with its top somewhere near the beam.
 pub data Lookout {
   any_radar: Radar,
-  place: (Offset, Offset),
+  position: (Offset, Offset),
   degrees: Degrees,
   hill_km: Small,
   hill_top: Offset,
@@ -107,7 +107,11 @@ pub fn Lookout.weather(self) -> Weather { at_start(landfall().storm) }
 
 pub fn Lookout.radar(self) -> Radar {
   center = @weather().center
-  Radar { ..@any_radar, east_km: center.x + F64(@place.0), north_km: center.y + F64(@place.1) }
+  Radar {
+    ..@any_radar,
+    east_km: center.x + F64(@position.0),
+    north_km: center.y + F64(@position.1),
+  }
 }
 
 // Its foot reaches about 6 degrees to each side, and never reaches the radar.

@@ -66,7 +66,7 @@ fn gate_under(rays: [List<Gate>], x: Pixel, y: Pixel) -> Gate? {
 
 fn truth_under(site: Site, weather: Weather, x: Pixel, y: Pixel) -> Truth {
   offset = offset_of(site, x, y)
-  column = weather.column(site.antenna.place + offset)
+  column = weather.column(site.antenna.position + offset)
   wind = column.wind(0.0)
   Truth {
     dbz: tenths(column.ground_dbz),

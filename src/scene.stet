@@ -72,7 +72,7 @@ fn is_slow_enough(track: [TrackPoint]) -> Bool {
   every i in 1..track.size { can_travel(track[i - 1], track[i]) }
 }
 
-// Rounding the hours and the places can add a few billionths to the speed of a leg that lasts a
+// Rounding the hours and positions can add a few billionths to the speed of a leg that lasts a
 // hundredth of an hour. The allowance is a speed and not a distance, so no storm can jump.
 const fastest_kmh = 200.0 + 1e-7
 
@@ -111,10 +111,11 @@ pub data CoastPoint { east_km: Coordinate, north_km: Coordinate }
 pub type CoastPoints = List<CoastPoint>
   where it.size != 1 and it.size <= 200, "must have 2 to 200 points, or none"
 
-// A place to ask about. Its bounds are the map's, which `places.locate` checks.
-pub data Place { east_km: F64, north_km: F64 }
+// Where the instructor wants a place. `places.locate` finds its pixel, if it's on the map.
+pub data GivenPlace { east_km: F64, north_km: F64 }
 
-pub type GivenPlaces = List<Place> where it.size <= 15, "can have at most 15, so P is one too many"
+pub type GivenPlaces = List<GivenPlace>
+  where it.size <= 15, "can have at most 15, so P is one too many"
 
 pub Scene is Json
 

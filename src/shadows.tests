@@ -1,4 +1,4 @@
-// Checks a ray against what the hills hide of the places that it's drawn at, which are all within
+// Checks a ray against what the hills hide of the pixels that it's drawn at, which are all within
 // a quarter of a degree of it, and against the same ray without a hill. This shares no terrain with
 // the program.
 import ./beam { Gate, Site }
@@ -44,7 +44,7 @@ fn Setting.hides(self, bearing_deg: F64, widths_up: F64) -> Bool {
 
 type Narrow = Int where 1 <= it <= 20
 
-test "a place behind a hill is never taken as clear, wherever in its ray it is" (
+test "a pixel behind a hill is never taken as clear, wherever in its ray it is" (
   width: Narrow,
   degrees: Degrees,
   hill_aside: Offset,
@@ -56,11 +56,11 @@ test "a place behind a hill is never taken as clear, wherever in its ray it is" 
   in_dry = setting.gate(ring_storm(3000.0, 0.0), ray_deg)
   in_rain = setting.gate(downpour(), ray_deg)
   for aside in -25..=25 {
-    place_deg = ray_deg + F64(aside) / 100.0
-    if setting.hides(place_deg, -0.5) { expect in_dry.hidden > 0 }
+    pixel_deg = ray_deg + F64(aside) / 100.0
+    if setting.hides(pixel_deg, -0.5) { expect in_dry.hidden > 0 }
 
     // The hill is round, so if it hides these two lines, it hides over half of the beam.
-    if [-0.5, 0.5].all(widths => setting.hides(place_deg + widths * width_deg, 0.0)) {
+    if [-0.5, 0.5].all(widths => setting.hides(pixel_deg + widths * width_deg, 0.0)) {
       expect read_gate(in_dry, 260) == :missing and read_gate(in_rain, 260) == :missing
     }
   }

@@ -5,12 +5,12 @@ import ./scene { Hill, Radar }
 // The air bends a beam down a little, which is the same as an Earth 4/3 of its real size.
 const earth_radius_km = 6371.0 * 4.0 / 3.0
 
-pub data Antenna { place: Vector, height_km: F64 }
+pub data Antenna { position: Vector, height_km: F64 }
 
 // The tower stands on whatever ground is there.
 pub fn Antenna.of(radar: Radar, hills: [Hill]) -> Antenna {
   place = vector(radar.east_km, radar.north_km)
-  Antenna { place, height_km: ground_km(hills, place) + radar.tower_m / 1000.0 }
+  Antenna { position: place, height_km: ground_km(hills, place) + radar.tower_m / 1000.0 }
 }
 
 // The height above the sea of a line that leaves the antenna at this slope. One that dips to the
@@ -48,7 +48,7 @@ pub fn Antenna.skyline(
   var slopes = List.filled(steps, -F64.infinity())
   for hill in hills {
     // A hill is round, so at every distance it's highest on the heading that's nearest its summit.
-    nearest = turn_toward(toward, summit(hill) - @place, swing)
+    nearest = turn_toward(toward, summit(hill) - @position, swing)
     (near, far) = @crossing(hill, nearest) else continue
 
     // Each hill is walked over by itself, so that even one that's shorter than a step is found.
@@ -58,7 +58,7 @@ pub fn Antenna.skyline(
       step = whole_steps(distance, step_km)
       if step >= steps { break }
 
-      height = dome_height(hill, @place + nearest * distance)
+      height = dome_height(hill, @position + nearest * distance)
       if height > 0.0 {
         slopes[step] = max(slopes[step], (height - @height_km - drop(distance)) / distance)
       }
@@ -81,7 +81,7 @@ fn whole_steps(distance: F64, step_km: F64) -> Int {
 
 // The distances at which a heading enters and leaves a hill's foot.
 fn Antenna.crossing(self, hill: Hill, toward: Vector) -> (F64, F64)? {
-  offset = summit(hill) - @place
+  offset = summit(hill) - @position
   half_chord_squared = hill.radius_km.powi(2) - offset.cross(toward).powi(2)
   if half_chord_squared <= 0.0 { return none }
 

@@ -1,7 +1,7 @@
 import ./samples { Degrees, Small }
 
 const east = vector(1.0, 0.0)
-const at_sea = Antenna { place: vector(0.0, 0.0), height_km: 0.0 }
+const at_sea = Antenna { position: vector(0.0, 0.0), height_km: 0.0 }
 
 fn hill_at(east_km: scene.Coordinate, radius_km: scene.Length) -> Hill {
   Hill { east_km, north_km: 0.0, height_m: 1000.0, radius_km }
@@ -83,12 +83,12 @@ fn hits_ground(antenna: Antenna, hills: [Hill], slope: F64) -> Bool {
 const lowest_slope = F64.to_radians(-5.0).tan()
 
 // This model has its own hills and its own Earth.
-test "the skyline rises where the hills are, from any place and in any direction" (
-  place: (Near, Near),
+test "the skyline rises where the hills are, from any position and in any direction" (
+  position: (Near, Near),
   degrees: Degrees,
   shapes: [(Near, Near, Small, Small); 3],
 ) {
-  radar = Radar { east_km: F64(place.0), north_km: F64(place.1) }
+  radar = Radar { east_km: F64(position.0), north_km: F64(position.1) }
   toward = plane.heading(F64(degrees).to_radians())
 
   // Each hill is so far ahead and so far to the side, so that most are in the way.

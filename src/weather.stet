@@ -1,4 +1,4 @@
-// The true weather: the rain and wind that a storm has at each place and height.
+// The true weather: the rain and wind that a storm has at each position and height.
 import math { tau }
 import shading
 import ./plane { Vector, bearing_of, vector }
@@ -13,8 +13,8 @@ pub const melting_km = 4.8
 // A storm at one hour. `center` is in km, and `motion` in m/s.
 pub data Weather { storm: Storm, hour: F64, center: Vector, motion: Vector }
 
-// The weather over one place. `swirl` is the wind around the eye at the ground, and `drift` is the
-// storm's own motion, which is the same at every height.
+// The weather over one position. `swirl` is the wind around the eye at the ground, and `drift` is
+// the storm's own motion, which is the same at every height.
 pub data Column { ground_dbz: F64, top_km: F64, swirl: Vector, drift: Vector }
 
 // Returns none if the track doesn't cover that hour.
@@ -22,7 +22,7 @@ pub fn Weather.at_hour(storm: Storm, hour: F64) -> Weather? {
   track = storm.track
   if not (track[0].hour <= hour <= track[track.size - 1].hour) { return none }
   if track.size == 1 {
-    return Weather { storm, hour, center: place(track[0]), motion: vector(0.0, 0.0) }
+    return Weather { storm, hour, center: position_of(track[0]), motion: vector(0.0, 0.0) }
   }
 
   // At a corner of the track, the storm is already on its next leg.
@@ -30,16 +30,16 @@ pub fn Weather.at_hour(storm: Storm, hour: F64) -> Weather? {
   from = track[next - 1]
   to = track[next]
   hours = to.hour - from.hour
-  leg = place(to) - place(from)
+  leg = position_of(to) - position_of(from)
   Weather {
     storm,
     hour,
-    center: place(from) + leg * ((hour - from.hour) / hours),
+    center: position_of(from) + leg * ((hour - from.hour) / hours),
     motion: vector(leg.x / hours, leg.y / hours) * (1000.0 / 3600.0),
   }
 }
 
-pub fn place(point: TrackPoint) -> Vector { vector(point.east_km, point.north_km) }
+pub fn position_of(point: TrackPoint) -> Vector { vector(point.east_km, point.north_km) }
 
 pub fn Weather.column(self, at: Vector) -> Column {
   offset = at - @center

@@ -87,13 +87,13 @@ test "a band that hardly winds still stops at its ends" {
   expect band_dbz(band, 1.0, km, degrees.to_radians()) < 10.0
 }
 
-// A place on a band's middle line, this far from its inner end to its outer one.
+// A position on a band's middle line, this far from its inner end to its outer one.
 fn on_band(band: Band, spin: F64, part: F64) -> Vector {
   heading((band.bearing_deg + spin * band.turn_deg * part).to_radians())
     * (band.from_km * (band.to_km / band.from_km).pow(part))
 }
 
-// The place is drawn up to four widths east and north of some part of the band.
+// The position is drawn up to four widths east and north of some part of the band.
 test "any band has its rain along its line, and none far from it" (
   band: Band,
   is_northern: Bool,
@@ -187,7 +187,7 @@ test "any storm has finite weather everywhere" (
   at: TrackPoint,
 ) {
   storm = Storm { ..ring_storm(0.0, 0.0), eye, bands, shield, winds, hemisphere }
-  column = at_start(storm).column(place(at))
+  column = at_start(storm).column(position_of(at))
   expect dry_dbz <= column.ground_dbz <= 90.0
   expect column.swirl.length() <= winds.max_mps + 1e-9
 }
