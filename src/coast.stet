@@ -14,7 +14,7 @@ pub fn Coast.of(given: CoastPoints, radar: Radar) -> Coast? {
 
   origin = vector(radar.east_km, radar.north_km)
   points = given.map(point => vector(point.east_km, point.north_km) - origin)
-  Coast { points, covered: line_through(points.map(point => on_map(point, radar))) }
+  Coast { points, covered: line_through(points.map(point => km_to_pixels(point, radar))) }
 }
 
 // Whether the coast's line has this pixel.
@@ -35,7 +35,7 @@ pub fn Coast.km_from(self, offset: Vector) -> F64 {
 const nudge_pixels = 1e-6
 
 // In pixels across and down from the map's northwest corner.
-fn on_map(offset: Vector, radar: Radar) -> Vector {
+fn km_to_pixels(offset: Vector, radar: Radar) -> Vector {
   half = F64(map_size / 2)
   pixels = offset * (half / radar.range_km) + vector(nudge_pixels, nudge_pixels)
   vector(half + pixels.x, half - pixels.y)

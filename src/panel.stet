@@ -36,7 +36,7 @@ pub fn draw(view: View, scan: Scan, places: Places, coast: Coast?) -> Picture {
   // coast covers it.
   claim every x: Pixel {
     every y: Pixel {
-      is_drawn_right(view, on_map(result, x, y), scan, x, y)
+      is_drawn_right(view, map_pixel(result, x, y), scan, x, y)
         or pin.part_at(places, x, y) is some(:stroke | :halo)
         or is_coast_shown(coast, places, x, y)
     }
@@ -46,8 +46,8 @@ pub fn draw(view: View, scan: Scan, places: Places, coast: Coast?) -> Picture {
   claim every x in -map_left..page_width - map_left {
     every y in -map_top..page_height - map_top {
       match pin.part_at(places, x, y) {
-        some(:stroke) => on_map(result, x, y) is :ink | :missing_stroke
-        some(:halo) => on_map(result, x, y) is :paper | :missing_halo
+        some(:stroke) => map_pixel(result, x, y) is :ink | :missing_stroke
+        some(:halo) => map_pixel(result, x, y) is :paper | :missing_halo
         else => true
       }
     }
@@ -56,7 +56,7 @@ pub fn draw(view: View, scan: Scan, places: Places, coast: Coast?) -> Picture {
   // The coast has every pixel of its line that no pin has, and no other pixel of the map.
   claim every x: Pixel {
     every y: Pixel {
-      (on_map(result, x, y) is :coast | :missing_coast) == is_coast_shown(coast, places, x, y)
+      (map_pixel(result, x, y) is :coast | :missing_coast) == is_coast_shown(coast, places, x, y)
     }
   }
 
@@ -65,7 +65,7 @@ pub fn draw(view: View, scan: Scan, places: Places, coast: Coast?) -> Picture {
     every x: Pixel {
       every y: Pixel {
         if (x - place.x).abs() <= 1 and (y - place.y).abs() <= 1 {
-          on_map(result, x, y) == view.swatch(scan, x, y)
+          map_pixel(result, x, y) == view.swatch(scan, x, y)
         }
       }
     }
@@ -74,7 +74,7 @@ pub fn draw(view: View, scan: Scan, places: Places, coast: Coast?) -> Picture {
   // On any map, a pin or the coast says missing data just where it lies over some.
   claim every x: Pixel {
     every y: Pixel {
-      on_map(result, x, y).says_missing() == (view.swatch(scan, x, y) == :missing)
+      map_pixel(result, x, y).says_missing() == (view.swatch(scan, x, y) == :missing)
     }
   }
 
@@ -83,7 +83,7 @@ pub fn draw(view: View, scan: Scan, places: Places, coast: Coast?) -> Picture {
   claim if view is :rain | :wind {
     every x: Pixel {
       every y: Pixel {
-        on_map(result, x, y).says_missing()
+        map_pixel(result, x, y).says_missing()
           == (scan.spot(x, y).gate is not some(gate) or is_blocked(gate))
       }
     }
@@ -92,14 +92,14 @@ pub fn draw(view: View, scan: Scan, places: Places, coast: Coast?) -> Picture {
   // The answer shows every mark that was found, and no other.
   claim if view == :rain_marks and places.is_empty() and coast is none {
     every x: Pixel {
-      every y: Pixel { shows(on_map(result, x, y), rain_mark(scan.spot(x, y))) }
+      every y: Pixel { shows(map_pixel(result, x, y), rain_mark(scan.spot(x, y))) }
     }
   }
 
   claim if view == :wind_marks and places.is_empty() and coast is none {
     every x: Pixel {
       every y: Pixel {
-        shows(on_map(result, x, y), wind_mark(scan.spot(x, y), scan.limit))
+        shows(map_pixel(result, x, y), wind_mark(scan.spot(x, y), scan.limit))
       }
     }
   }
@@ -118,7 +118,7 @@ pub fn draw(view: View, scan: Scan, places: Places, coast: Coast?) -> Picture {
   Picture(page_width, page_height, page.legend, pixels)
 }
 
-spec fn on_map(page: Picture, x: Int, y: Int) -> Swatch {
+spec fn map_pixel(page: Picture, x: Int, y: Int) -> Swatch {
   page.pixels[(map_top + y) * page_width + map_left + x]
 }
 

@@ -2,22 +2,23 @@ import ./places { Place }
 import ./samples { coast_through, even_wind_storm, landfall, level_radar, pinhole, scan_of }
 import ./scene { Radar, Scene }
 
-fn Picture.on_map_at(self, x: Int, y: Int) -> Swatch {
+fn Picture.map_pixel_at(self, x: Int, y: Int) -> Swatch {
   @pixels[(map_top + y) * page_width + map_left + x]
 }
 
 // The example's range is 300 km, so each pixel is 1 km.
 test "rings are dashed at round distances, and stop at missing data" {
   page = draw(each(View.rain, View.wind), scan_of(landfall()), [], none)
-  expect page.on_map_at(300, 295) == :guide
+  expect page.map_pixel_at(300, 295) == :guide
 
   // Due north, the 200 km ring is nearly level.
-  dashes = List.filled_by(16, at => page.on_map_at(292 + at, 100)).count(pixel => pixel == :guide)
+  dashes =
+    List.filled_by(16, at => page.map_pixel_at(292 + at, 100)).count(pixel => pixel == :guide)
   expect 4 <= dashes <= 12
 
   // The hill to the northeast hides this stretch of the same ring.
   for x in 460..475 {
-    for y in 180..195 { expect page.on_map_at(x, y) == :missing }
+    for y in 180..195 { expect page.map_pixel_at(x, y) == :missing }
   }
 }
 
@@ -41,12 +42,12 @@ test "the true speeds are past the limit just where the marks say wrapped" {
   )
   for y in 0..map_size {
     for x in 0..map_size {
-      speed = speeds.on_map_at(x, y)
+      speed = speeds.map_pixel_at(x, y)
       if speed == :guide { continue }
 
       is_past_limit = speed is :toward(level) | :away(level) and level >= 6
-      expect is_past_limit == (marks.on_map_at(x, y) == :mark(:wrapped))
-      expect is_past_limit == (display.on_map_at(x, y) != speed)
+      expect is_past_limit == (marks.map_pixel_at(x, y) == :mark(:wrapped))
+      expect is_past_limit == (display.map_pixel_at(x, y) != speed)
     }
   }
 }
@@ -112,7 +113,7 @@ test "no range ring or cross covers a place, or the eight pixels around it" {
       expect map_swatch(view, scan, none, place.x, place.y) == :guide
       for y in place.y - 1..=place.y + 1 {
         for x in place.x - 1..=place.x + 1 {
-          expect page.on_map_at(x, y) == view.swatch(scan, x, y)
+          expect page.map_pixel_at(x, y) == view.swatch(scan, x, y)
         }
       }
     }
@@ -125,10 +126,10 @@ test "a pin says missing data at just the pixels where the map under it does" {
   for view in [View.rain, :layout, :true_rain] {
     page = draw(view, scan, [Place { x: 0, y: 0 }, Place { x: 279, y: 426 }], none)
     expect page.legend.has(:missing_stroke) == (view != :true_rain)
-    expect page.on_map_at(-3, 0) == :ink
-    expect page.on_map_at(3, 0) == if view == :true_rain { :ink } else { :missing_stroke }
-    expect page.on_map_at(276, 426) == if view == :rain { :missing_stroke } else { :ink }
-    expect page.on_map_at(282, 426) == :ink and page.on_map_at(283, 426) == :paper
+    expect page.map_pixel_at(-3, 0) == :ink
+    expect page.map_pixel_at(3, 0) == if view == :true_rain { :ink } else { :missing_stroke }
+    expect page.map_pixel_at(276, 426) == if view == :rain { :missing_stroke } else { :ink }
+    expect page.map_pixel_at(282, 426) == :ink and page.map_pixel_at(283, 426) == :paper
   }
 }
 
@@ -143,12 +144,12 @@ test "the coast runs from edge to edge of the map, and says missing data where i
   for view in [View.rain, :layout, :true_rain] {
     page = draw(view, scan, [], level_coast(scan))
     for x in [0, 599] {
-      expect page.on_map_at(x, 426) == if view == :true_rain { :coast } else { :missing_coast }
+      expect page.map_pixel_at(x, 426) == if view == :true_rain { :coast } else { :missing_coast }
     }
 
-    expect page.on_map_at(276, 426) == if view == :rain { :missing_coast } else { :coast }
-    expect page.on_map_at(282, 425) == :coast and page.on_map_at(282, 426) == :coast
-    expect page.on_map_at(-1, 426) == :paper and page.on_map_at(600, 426) == :paper
+    expect page.map_pixel_at(276, 426) == if view == :rain { :missing_coast } else { :coast }
+    expect page.map_pixel_at(282, 425) == :coast and page.map_pixel_at(282, 426) == :coast
+    expect page.map_pixel_at(-1, 426) == :paper and page.map_pixel_at(600, 426) == :paper
   }
 }
 
@@ -157,6 +158,9 @@ test "the coast stops at a pin, and leaves its place uncovered" {
   on_coast: Places = [Place { x: 400, y: 426 }]
   (page, plain) =
     (draw(:rain, scan, on_coast, level_coast(scan)), draw(:rain, scan, on_coast, none))
-  for x in 396..=415 { expect page.on_map_at(x, 426) == plain.on_map_at(x, 426) }
-  expect page.on_map_at(395, 426) == :coast and page.on_map_at(416, 426) == :coast
+  for x in 396..=415 {
+    expect page.map_pixel_at(x, 426) == plain.map_pixel_at(x, 426)
+  }
+
+  expect page.map_pixel_at(395, 426) == :coast and page.map_pixel_at(416, 426) == :coast
 }

@@ -56,7 +56,7 @@ fn picks(patches: [Patch], given: Places = []) -> List<(Int, Int)> {
   all[given.size..].map(pick => (Int(pick.x), Int(pick.y)))
 }
 
-// From the ticket.
+// The order that README.md gives. It's kept apart from `topics`, so that it checks them.
 const in_turn: List<Topic> = [
   :rain(:weakened),
   :rain(:too_high),

@@ -35,12 +35,18 @@ const calm_speed = 20
 
 pub data WindScale { limit: Limit }
 
-// The speed above which a level begins. Up to the limit they meet at half m/s, and beyond it each
-// covers 10 m/s.
+const half_mps = 5
+
+// The speed above which a level begins. The first six levels share the speeds from calm to the
+// limit evenly, to the nearest half m/s. Beyond the limit, each covers 10 m/s.
 fn WindScale.edge(self, level: Int) -> Int {
   if level >= 6 { return @limit + 100 * (level - 6) }
-  calm_speed + ((@limit - calm_speed) * level + 15) / 30 * 5
+
+  halves_above_calm = divide_to_nearest((@limit - calm_speed) * level, 6 * half_mps)
+  calm_speed + halves_above_calm * half_mps
 }
+
+fn divide_to_nearest(amount: Int, divisor: Int) -> Int { (amount + divisor / 2) / divisor }
 
 // What the legend says that a wind color means. Its labels are written from the same edges.
 pub spec fn is_wind_color(swatch: Swatch, speed: Int, limit: Limit) -> Bool {
