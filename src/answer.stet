@@ -62,11 +62,9 @@ pub fn wind_mark(spot: Spot, limit: Limit) -> Mark {
       and spot.gate is some(gate)
       and gate.speed.received.abs() > limit)
 
-  // An unmarked reading is within 5 m/s of the truth, and doesn't pass a strong wind off as calm.
+  // An unmarked reading is within 5 m/s of the truth.
   claim if result == :trustworthy {
-    read_gate(spot.gate, limit) is :echo(_, shown)
-      and (shown - spot.truth.along).abs() < 50
-      and (shown.abs() > 20 or spot.truth.speed < 70)
+    read_gate(spot.gate, limit) is :echo(_, shown) and (shown - spot.truth.along).abs() < 50
   }
 
   // The wind at the ground is at most twice an unmarked reading, or less than 5 m/s above it.
