@@ -2,7 +2,7 @@
 import server/scenarios {
   CommandResult, read_file, read_file_bytes, run_command, set_disk_fault, write_file,
 }
-import ./runs/helpers { with_places, with_scene }
+import ./runs/helpers { expect_nothing_saved, expect_scene_refused, with_places, with_scene }
 import ./samples { drizzle_source, landfall_source }
 
 test "the pictures are saved in a new folder, as SVG unless PPM is asked for" with scenarios {
@@ -15,12 +15,14 @@ test "the pictures are saved in a new folder, as SVG unless PPM is asked for" wi
   })
 }
 
-test "an hour that's off the track is refused" with scenarios {
+test "an hour that's off the track is refused, and nothing is saved" with scenarios {
   with_scene(landfall_source, () => {
-    expect run_command("scene.json --out a --hour 10.5") == CommandResult {
+    expect run_command("scene.json --out lesson --hour 10.5") == CommandResult {
       exit_code: 2,
       stderr: "storm-radar: --hour must be on the track, from 0 to 10\n",
     }
+
+    expect_nothing_saved()
   })
 }
 
@@ -39,6 +41,11 @@ test "a mistake in the scene is named" with scenarios {
   })
 }
 
+test "a misspelled name is refused, and nothing is saved" with scenarios {
+  fault = `"radar": line 22: the name at column 5 isn't allowed here. Did you mean wind_limit_mps?`
+  expect_scene_refused(landfall_source.replace("wind_limit_mps", "wind_limit"), fault)
+}
+
 test "a missing scene is reported" with scenarios {
   with_scene(landfall_source, () => {
     expect run_command("x --out a")
@@ -54,7 +61,8 @@ test "a picture never replaces the scene" with scenarios {
       stderr: "storm-radar: a picture would replace the scene file\n",
     }
 
-    expect read_file("wind.svg") == landfall_source and read_file("rain.svg") is none
+    expect read_file("wind.svg") == landfall_source
+    expect read_file("rain.svg") is none and read_file("answer.svg") is none
   })
 }
 

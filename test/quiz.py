@@ -124,3 +124,32 @@ check({
 check(example("landfall"), [
     (east, north) for east in (-300, 0, 299) for north in (-300, 0, 299)
 ] + [(60, -40), (80, -40), (60, -60), (80, -60), (20, 299), (-70, 30)], ["--quiz"], picks=3)
+
+# The rest check just the key. A radar on a hilltop.
+HILLTOP = example("landfall")
+HILLTOP["radar"].update(east_km=-70, north_km=30, tower_m=100)
+check_key(HILLTOP, [(-69.5, 30.5), (-20.5, -126.5)])
+
+# A beam that crosses the eyewall at top_km.
+check_key({
+    "storm": {
+        "eye": {"radius_km": 20, "wall_width_km": 20, "wall_dbz": 60}, "top_km": 10,
+        "winds": {"max_mps": 60}, "track": [{"hour": 0, "east_km": 0, "north_km": 130}],
+    },
+    "radar": {"wavelength": "s", "beam_width_deg": 0.1, "elevation_deg": 5.35, "range_km": 150},
+}, [(0.25, 100.25)])
+
+# The hour at a corner of the track.
+LEVEL_RADAR = {"elevation_deg": 0, "range_km": 30, "wavelength": "s"}
+TURNING = {**drizzle(), "radar": LEVEL_RADAR}
+TURNING["storm"]["track"].append({"hour": 2, "east_km": -28, "north_km": 36})
+check_key(TURNING, [(15.05, 0.05), (0.05, 15.05)], ["--hour", "1"])
+
+# A caption whose numbers are all rounded, and a wind that equals the rounded limit.
+check_key(
+    {**drizzle(), "radar": {**LEVEL_RADAR, "elevation_deg": 0.123, "beam_width_deg": 0.987, "wind_limit_mps": 19.96}},
+    [(15.05, 0.05)], ["--hour", "0.126"],
+)
+
+# A coast that's a dot, and a place on the map's southwest corner.
+check_key({**drizzle(), "radar": LEVEL_RADAR, "coast": listed([(12.05, 4.05)] * 2)}, [(15.05, 0.05), (-30, -30)])

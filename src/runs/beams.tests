@@ -1,8 +1,9 @@
 // Whole runs that show what rain and hills do to the beam, and which one the answer blames.
+import json
 import server/scenarios
 import ../answer
-import ../scene
-import ../samples { landfall_source, scan_of }
+import ../samples { landfall, landfall_source, scan_of }
+import ../scene { Radar }
 import ./helpers { expect_key, with_field, with_places }
 
 // The beam's bottom crosses the near eyewall in rain, and its top crosses it in ice.
@@ -129,4 +130,46 @@ test "a hill's effect on the wind is blamed on the hill" with scenarios {
     """
 
   expect_key(with_places(half_hidden_source, [(0.1, 27.7)]), key)
+}
+
+test "a radar on a hilltop starts its beam there, and isn't blocked by its own hill"
+    with scenarios {
+  var subject = landfall()
+  subject.radar = Radar { ..subject.radar, east_km: -70.0, north_km: 30.0, tower_m: 100.0 }
+  key = """
+    Hour 0, C band, 1.6 deg beam at 0.9 deg, wind limit 26 m/s
+    A: 0.50 km east, 0.50 km north, beam 2.0 km up
+      rain no echo, ground under 10: can be trusted
+      wind no echo, ground 19.6 toward of 21.0: no echo, wind unseen
+    B: 49.50 km east, 156.50 km south, beam 6.2 km up
+      rain 40.0, ground 46.1: beam too high
+      wind 14.3 away, ground 20.2 away of 22.4: beam too high
+
+    """
+
+  expect_key(with_places(json.encode(subject), [(-69.5, 30.5), (-20.5, -126.5)]), key)
+}
+
+test "a beam at top_km reads the heaviest rain 35 dB too light" with scenarios {
+  source = `
+    {
+      "storm": {
+        "eye": {"radius_km": 20, "wall_width_km": 20, "wall_dbz": 60},
+        "top_km": 10,
+        "winds": {"max_mps": 60},
+        "track": [{"hour": 0, "east_km": 0, "north_km": 130}]
+      },
+      "radar": {"wavelength": "s", "beam_width_deg": 0.1, "elevation_deg": 5.35, "range_km": 150}
+    }
+    `
+
+  key = """
+    Hour 0, S band, 0.1 deg beam at 5.35 deg, wind limit 26 m/s
+    A: 0.25 km east, 100.25 km north, beam 10.0 km up
+      rain 25.3, ground 60.4: beam too high
+      wind 9.9 away, ground 20.8 away of 59.5: beam too high
+
+    """
+
+  expect_key(with_places(source, [(0.25, 100.25)]), key)
 }

@@ -1,7 +1,9 @@
 // Whole runs of scenes that have a coast.
+import json
 import math { tau }
 import server/scenarios
-import ../samples { drizzle_source, landfall_source }
+import ../samples { drizzle, drizzle_source, landfall_source, level_radar }
+import ../scene { Scene }
 import ./helpers { expect_key, expect_scene_refused, with_coast, with_places }
 
 test "a coast of one point or of 201 is refused, and nothing is saved" with scenarios {
@@ -135,6 +137,23 @@ test "a coast that's off the map is measured, even from a place that's out of ra
     """
 
   expect_key(with_places(with_coast(drizzle_source, shore), given), key)
+}
+
+test "a coast that's a dot is measured, even from the map's southwest corner" with scenarios {
+  dot = [(12.05, 4.05), (12.05, 4.05)]
+  source = with_coast(json.encode(Scene { ..drizzle(), radar: level_radar }), dot)
+  key = """
+    Hour 0, S band, 1 deg beam at 0 deg, wind limit 26 m/s
+    A: 15.05 km east, 0.05 km north, beam 0.0 km up, 5.0 km from the coast
+      rain 37.1, ground 37.2: can be trusted
+      wind 20.0 away, ground 20.0 away of 20.0: can be trusted
+    B: 29.95 km west, 29.95 km south, 54.0 km from the coast
+      rain missing data, ground 35.2: out of range
+      wind missing data, ground 14.1 toward of 20.0: out of range
+
+    """
+
+  expect_key(with_places(source, [(15.05, 0.05), (-30.0, -30.0)]), key)
 }
 
 test "an empty list is no coast" with scenarios {

@@ -20,8 +20,12 @@ pub fn expect_scene_refused(source: Str, fault: Str) {
   with_scene(source, () => {
     expect run_command("scene.json --out lesson")
       == CommandResult { exit_code: 1, stderr: "storm-radar: scene.json: {fault}\n" }
-    for name in ["rain", "wind", "answer"] { expect read_file("lesson/{name}.svg") is none }
+    expect_nothing_saved()
   })
+}
+
+pub fn expect_nothing_saved() {
+  for name in ["rain", "wind", "answer"] { expect read_file("lesson/{name}.svg") is none }
 }
 
 // Adds a field to a scene, or replaces it. Its value is JSON, and needn't be one that's allowed.

@@ -1,6 +1,8 @@
 // Whole runs of scenes that give their own places.
+import json
 import server/scenarios
-import ../samples { drizzle_source, landfall_source }
+import ../samples { drizzle, drizzle_source, landfall_source, level_radar }
+import ../scene { Radar, Scene }
 import ./helpers { expect_key, expect_scene_refused, with_places }
 
 test "a place that's too close or off the map is named, and nothing is saved" with scenarios {
@@ -68,4 +70,24 @@ test "the key measures from the radar, and a wind at the limit isn't unwrapped" 
     """
 
   expect_key(with_places(drizzle_source, given), key)
+}
+
+test "the caption is rounded, and so is the limit, so 19.96 doesn't wrap 20.0" with scenarios {
+  radar = Radar {
+    ..level_radar,
+    elevation_deg: 0.123,
+    beam_width_deg: 0.987,
+    wind_limit_mps: 19.96,
+  }
+
+  source = json.encode(Scene { ..drizzle(), radar })
+  key = """
+    Hour 0.13, S band, 0.99 deg beam at 0.12 deg, wind limit 20 m/s
+    A: 15.05 km east, 0.05 km north, beam 0.1 km up
+      rain 33.6, ground 33.6: can be trusted
+      wind 20.0 away, ground 20.0 away of 20.0: can be trusted
+
+    """
+
+  expect_key(with_places(source, [(15.05, 0.05)]), key, options: "--hour 0.126")
 }
