@@ -91,3 +91,16 @@ test "the caption is rounded, and so is the limit, so 19.96 doesn't wrap 20.0" w
 
   expect_key(with_places(source, [(15.05, 0.05)]), key, options: "--hour 0.126")
 }
+
+const readme: Str = embed "../../README.md"
+
+// The README's first fenced block in this language.
+fn readme_block(language: Str) -> Text {
+  (_, some(rest)) = readme.cut_text("```{language}\n") else panic("the README has that block")
+  (block, _) = rest.cut_text("```")
+  block
+}
+
+test "the README's first lesson prints the key that it shows" with scenarios {
+  expect_key(readme_block("json"), readme_block("text"))
+}
