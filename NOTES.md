@@ -10,8 +10,8 @@ None.
    Every legend fits its page, and lists the colors for pins or a coast only if the run has them.
 3. The answer marks a wind reading as wrapped only when its true speed along the beam exceeds the
    limit, and it marks every such reading.
-4. The answer marks every misleading area, crosswinds included. Wherever it says "can be trusted", the
-   display is as near to the truth as README.md promises.
+4. The answer marks every misleading area, so a display can be trusted wherever it's unmarked. There
+   the wind at the ground is at most twice the reading, or less than 5 m/s above it.
 5. Where a reading is off and isn't wrapped, its mark names the cause that adds most to the error.
 6. A hill that the radar doesn't stand on never makes an echo stronger, and never turns one into
    "no echo".
@@ -61,6 +61,8 @@ The pictures:
 - At the map's edge, a pin runs into the margin. There it may cover part of an axis's tick, but never
   the tick's outer end or its number.
 - A pin has the colors of the lettering and the page, or two grays where it lies over missing data.
+- A coast that runs along the middle of a row or column of pixels also takes the next one to the
+  north or east.
 - A map that can show missing data lists the grays of its pins and its coast even if no pixel needs
   them, as when the coast is off the map. A legend's rows move closer together only if it wouldn't fit
   otherwise.
